@@ -1,0 +1,19 @@
+# Notes
+
+## Open questions about the spec
+- **What is a share of a shift that needs several people?** It's taken as a share of the weeks:
+  "half of the Sundays" is one Sunday in two, however many others are on. So a shift's shares add
+  up to its need, and not to 1.
+- **Which shifts are hard, and what is "spread out"?** The coordinator marks them, and "hard" and
+  "unpopular" are taken to be the same. Every week has every shift, so they're spread for each
+  person: all of one person's hard shifts, taken together, should come at even intervals.
+- **Does the spread have to be the best possible?** It's taken as an aim. The rules below always
+  come first, and the cycle is never made longer to improve the spread.
+
+## Rules that must always hold
+1. Over one cycle, I work exactly my agreed share of each shift.
+2. Every week, every shift has exactly the people that it needs.
+3. I never work more than once in a week.
+4. No shorter cycle could honor every share.
+5. Shares that can't add up are refused, naming each person or shift at fault, and nobody else.
+6. I never get further ahead or behind than the printout says, and I do get that far.
