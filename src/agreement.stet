@@ -1,0 +1,27 @@
+// What the volunteers have agreed: the shifts, and each person's share of each.
+
+// The exact arithmetic multiplies two counts of weeks, and the product has to fit in an Int.
+pub const max_weeks = 3_000_000_000
+
+pub type Weeks = Int where 1 <= it <= max_weeks
+
+// Works a shift `turns` times in every `weeks` weeks. It needn't be in lowest terms.
+pub data Share { turns: Int, weeks: Weeks } where 0 <= turns <= weeks
+
+// `need` is how many people work the shift each week.
+pub data Shift { name: Text, need: Size, is_hard: Bool }
+
+// `shares` has one share for each shift, in the order of the shifts.
+pub data Person { name: Text, shares: List<Share> }
+
+pub data Agreement { shifts: List<Shift>, people: List<Person> }
+  where every person in people { person.shares.size == shifts.size }
+
+// Whether the share comes to a whole number of turns in a cycle of this length.
+pub spec fn Share.fits(self, length: Int) -> Bool { length * @turns % @weeks == 0 }
+
+pub spec fn Agreement.fits(self, length: Int) -> Bool {
+  every person in @people {
+    every share in person.shares { share.fits(length) }
+  }
+}

@@ -1,0 +1,61 @@
+// The length of the cycle.
+import ./agreement { Agreement, Share, Weeks, max_weeks }
+import ./divisibility
+
+// The share that takes the cycle past `max_weeks`.
+pub data TooLong { person: Size, shift: Size }
+
+// Returns the fewest weeks in which every share comes to a whole number of turns.
+pub fn shortest(agreed: Agreement) -> Weeks {
+  claim if succeeds { agreed.fits(result) }
+  claim if succeeds {
+    every shorter in 1..result { not agreed.fits(shorter) }
+  }
+
+  claim if fails {
+    every weeks in 1..=max_weeks { not agreed.fits(weeks) }
+  }
+
+  var length: Weeks = 1
+  for person, volunteer in agreed.people {
+    invariant every n: Int {
+      if n > 0 {
+        (n % length == 0) == every done in agreed.people[..person] {
+          every share in done.shares { share.fits(n) }
+        }
+      }
+    }
+
+    spec before = length
+    for shift, share in volunteer.shares {
+      invariant every n: Int {
+        if n > 0 {
+          (n % length == 0)
+            == (n % before == 0 and every done in volunteer.shares[..shift] { done.fits(n) })
+        }
+      }
+
+      length = Weeks.of(stretched(length, share)) else fail TooLong { person, shift }
+    }
+  }
+
+  length
+}
+
+// Returns the least multiple of `length` that the share fits.
+fn stretched(length: Weeks, share: Share) -> Int {
+  claim result >= 1
+  claim every n: Int {
+    if n > 0 { (n % result == 0) == (n % length == 0 and share.fits(n)) }
+  }
+
+  common = (length * share.turns).gcd(share.weeks)
+  least = length * (share.weeks / common)
+  prove every n: Int {
+    if n > 0 { (n % least == 0) == (n % length == 0 and share.fits(n)) }
+  } by {
+    divisibility.least_multiple(n, length, share.turns, share.weeks, common)
+  }
+
+  least
+}
