@@ -25,3 +25,11 @@ pub spec fn Agreement.fits(self, length: Int) -> Bool {
     every share in person.shares { share.fits(length) }
   }
 }
+
+// The turns that the share comes to in a cycle that it fits.
+pub fn Share.turns_in(self, length: Weeks) -> Int {
+  claim 0 <= result <= length
+  claim if @fits(length) { result * @weeks == length * @turns }
+
+  length * @turns / @weeks
+}
