@@ -1,0 +1,72 @@
+// Weekly rosters, and the rules that a cycle of them has to keep.
+import ./agreement { Agreement }
+
+pub type Duty = off | on(shift: u32)
+
+// One week. It has a single duty for each person, so nobody can be down to work twice.
+pub data Roster { duties: List<Duty> }
+
+pub fn Duty.is_on(self, shift: Int) -> Bool { self is :on(mine) and mine == shift }
+
+pub spec fn Roster.has_on(self, person: Int, shift: Int) -> Bool {
+  @duties.get(person) is some(:on(given)) and given == shift
+}
+
+// Every shift has exactly the people that it needs.
+pub spec fn Roster.is_complete(self, agreed: Agreement) -> Bool {
+  @duties.size == agreed.people.size
+    and every duty in @duties {
+      if duty is :on(shift) { shift < agreed.shifts.size }
+    }
+    and every at, shift in agreed.shifts {
+      @duties.count(duty => duty is :on(given) and given == at) == shift.need
+    }
+}
+
+// Everyone works exactly their share of each shift.
+pub spec fn gives_shares(agreed: Agreement, cycle: [Roster]) -> Bool {
+  every person, volunteer in agreed.people {
+    every shift, share in volunteer.shares {
+      cycle.count(week => week.has_on(person, shift)) * share.weeks == cycle.size * share.turns
+    }
+  }
+}
+
+pub spec fn honors(agreed: Agreement, cycle: [Roster]) -> Bool {
+  cycle.size > 0
+    and every week in cycle { week.is_complete(agreed) }
+    and gives_shares(agreed, cycle)
+}
+
+pub fn passes_check(agreed: Agreement, cycle: [Roster]) -> Bool {
+  claim result == honors(agreed, cycle)
+
+  if cycle.is_empty() or not cycle.all(week => fills_shifts(agreed, week)) { return false }
+  for person, volunteer in agreed.people {
+    for shift, share in volunteer.shares {
+      worked = turns_worked(cycle, person, shift)
+      if worked * share.weeks != cycle.size * share.turns { return false }
+    }
+  }
+
+  true
+}
+
+fn fills_shifts(agreed: Agreement, week: Roster) -> Bool {
+  claim result == week.is_complete(agreed)
+
+  if week.duties.size != agreed.people.size { return false }
+  if week.duties.any(duty => duty is :on(shift) and shift >= agreed.shifts.size) { return false }
+  for at, shift in agreed.shifts {
+    if week.duties.count(duty => duty.is_on(at)) != shift.need { return false }
+  }
+
+  true
+}
+
+fn turns_worked(cycle: [Roster], person: Size, shift: Size) -> Int {
+  proved require every week in cycle { person < week.duties.size }
+  claim result == cycle.count(week => week.has_on(person, shift))
+
+  cycle.count(week => week.duties[person].is_on(shift))
+}
