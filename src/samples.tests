@@ -1,4 +1,5 @@
 // Agreements for the tests of several modules.
+import random
 import ./agreement { Agreement, Person, Share, Shift }
 import ./roster { Duty, Roster }
 
@@ -22,4 +23,29 @@ pub fn cycle_of(text: Str) -> List<Roster> {
   text.words().map(word => Roster {
     duties: word.bytes.map(mark => if mark == '-' { Duty.off } else { Duty.on(u32(mark - '0')) }),
   })
+}
+
+// The shape of an agreement that's known to have a rota, for tests to generate.
+pub data Solvable { seed: u64, weeks: FewWeeks, shifts: Few, spare_people: Few, hard: Few }
+pub type FewWeeks = Int where 1 <= it <= 12
+pub type Few = Int where 0 <= it <= 3
+
+// Deals out the shifts at random each week, and returns the shares that this gave.
+pub fn Solvable.agreement(self) -> Agreement {
+  var rng = random.new(@seed), needs = List<Int>()
+  var seats = List.filled(@spare_people, Duty.off)
+  for shift in 0..=@shifts {
+    needs.push(rng.below(3))
+    seats.grow_by(needs[shift], :on(u32(shift)))
+  }
+
+  var turns = List.filled(seats.size, List.filled(needs.size, 0))
+  for _ in 0..@weeks {
+    rng.shuffle(edit seats)
+    for person, duty in seats {
+      if duty is :on(shift) { turns[person][shift] += 1 }
+    }
+  }
+
+  agreement_of(needs, turns.map(row => row.map(count => (count, Int(@weeks)))), @hard)
 }
