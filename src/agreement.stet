@@ -27,8 +27,10 @@ pub spec fn Agreement.fits(self, length: Int) -> Bool {
 }
 
 // The turns that the share comes to in a cycle that it fits.
+pub spec fn Share.owed_in(self, length: Int) -> Int { length * @turns / @weeks }
+
 pub fn Share.turns_in(self, length: Weeks) -> Int {
-  claim 0 <= result <= length
+  claim result == @owed_in(length) and 0 <= result <= length
   claim if @fits(length) { result * @weeks == length * @turns }
 
   length * @turns / @weeks

@@ -1,6 +1,7 @@
 // Turns an agreement into a rota, or says why there can't be one.
 import ./agreement { Agreement, Weeks, max_weeks }
 import ./balance
+import ./counting
 import ./cycle
 import ./decompose
 import ./roster { Roster }
@@ -15,8 +16,31 @@ pub data Unbalanced { faults: balance.Faults, length: Weeks }
 pub fn plan(agreed: Agreement) -> Rota {
   claim if succeeds { result.agreed == agreed }
 
+  // Nobody could draw up a shorter rota, or any rota at all for shares that are said not to add up.
+  claim every other: List<Roster> {
+    if roster.honors(agreed, other) {
+      if other.size <= max_weeks {
+        succeeds and result.weeks.size <= other.size
+      } else {
+        fails cycle.TooLong or succeeds
+      }
+    }
+  }
+
+  prove every other: List<Roster> {
+    if roster.honors(agreed, other) { agreed.fits(other.size) }
+  } by {
+    counting.length_fits(agreed, other)
+  }
+
   length = cycle.shortest(agreed)
   faults = balance.faults(agreed, length)
+  prove every other: List<Roster> {
+    if roster.honors(agreed, other) { balance.adds_up(agreed, length) }
+  } by {
+    counting.shares_add_up(agreed, other, length)
+  }
+
   if not faults.is_empty() { fail Unbalanced { faults, length } }
 
   weeks = decompose.into_rosters(agreed, length)
