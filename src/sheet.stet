@@ -1,0 +1,127 @@
+// Reads an agreement from a CSV table, with a column for each shift and a row for each person.
+import csv
+import unicode
+import ./agreement { Agreement, Person, Share, Shift, Weeks, max_weeks }
+
+pub data Unreadable { message: Text }
+
+// `label` is the first cell. `cells` has the rest, apart from any blank ones at the end.
+data Row { line: Size, label: Text, cells: List<Text> }
+
+fn Row.cell(self, column: Size) -> Str {
+  if column < @cells.size { @cells[column] } else { "" }
+}
+
+fn Row.problem(self, what: Str) -> Unreadable { Unreadable { message: "line {@line}: {what}" } }
+
+pub fn parse(text: Str) -> Agreement {
+  rows = filled_rows(text) catch e { fail Unreadable { message: "{e}" } }
+  header = rows.first() else fail Unreadable { message: "the table is empty" }
+  var shifts = parse_header(header), people = List<Person>(), labels = Set<Text>()
+  for row in rows[1..] {
+    key = add_name(edit labels, row.label, row)
+    if row.cells.size > shifts.size { fail row.problem("there are more cells than shifts") }
+    match key {
+      "needs" => for column, edit shift in shifts {
+        shift.need = parse_need(row, column, shift.name)
+      }
+      "hard" => for column, edit shift in shifts {
+        shift.is_hard = parse_hard(row, column, shift.name)
+      }
+      else => people.push(parse_person(row, shifts))
+    }
+  }
+
+  if not labels.has("needs") {
+    fail Unreadable { message: "there's no \"needs\" row, to say how many people each shift needs" }
+  }
+
+  Agreement { shifts, people }
+}
+
+fn filled_rows(text: Str) -> List<Row> {
+  // A tab after a comma only lines up the columns, but the guess could take it for the separator.
+  separator: csv.Separator = if text.contains(",\t") { ',' } else { csv.guess_separator(text) }
+  var reader = csv.reader(text, separator), rows = List<Row>()
+  while reader.next() {
+    cells: List<Text> = reader.row.map(cell => copy unicode.trim(cell))
+    last = cells.find_last_where(cell => not cell.is_empty()) else continue
+    rows.push(Row { line: reader.line, label: cells[0], cells: cells[1..last + 1] })
+  }
+
+  rows
+}
+
+fn parse_header(header: Row) -> List<Shift> {
+  if header.cells.is_empty() {
+    fail header.problem("the first row has to name the shifts, as in: name, Friday night, Sunday")
+  }
+
+  var names = Set<Text>()
+  for name in header.cells { _ = add_name(edit names, name, header) }
+  header.cells.map(name => Shift { name, need: 0, is_hard: false })
+}
+
+// Returns the name's key. One person in two rows could be put on twice in a week, so names that
+// differ only in case or spacing count as the same.
+fn add_name(edit taken: Set<Text>, name: Str, row: Row) -> Text {
+  if name.is_empty() { fail row.problem("a name is missing") }
+  if name.chars.any(char => char.is_unsafe_to_print()) {
+    fail row.problem("a name has a line break or another control character")
+  }
+
+  key = unicode.name_key(unicode.words(name).join(" "))
+  if not taken.add(key) { fail row.problem("{name} is listed twice") }
+  key
+}
+
+fn parse_need(row: Row, column: Size, shift: Str) -> Size {
+  cell = row.cell(column)
+  if cell.parse_digits(10) is some(number) and Size.of(number) is some(need) { return need }
+  fail row.problem("{shift} needs \"{cell}\", which isn't a number of people")
+}
+
+fn parse_hard(row: Row, column: Size, shift: Str) -> Bool {
+  match row.cell(column).lower_ascii() {
+    "yes" => true
+    "no" | "" => false
+    else =>
+      fail row.problem("say whether {shift} is hard with yes or no, not \"{row.cell(column)}\"")
+  }
+}
+
+fn parse_person(row: Row, shifts: [Shift]) -> Person {
+  var shares = List<Share>()
+  for column, shift in shifts {
+    cell = row.cell(column)
+    share = parse_share(cell) catch bad {
+      fail row.problem("{row.label}'s share of {shift.name}, \"{cell}\", {bad.reason()}")
+    }
+
+    shares.push(share)
+  }
+
+  Person { name: row.label, shares }
+}
+
+type BadShare = not_a_fraction | above_one | too_fine
+
+fn BadShare.reason(self) -> Text {
+  match self {
+    :not_a_fraction => "isn't a fraction such as 1/3"
+    :above_one => "is more than every week"
+    :too_fine => "needs a cycle of more than {max_weeks.with_commas()} weeks"
+  }
+}
+
+// Decimals aren't read, because 0.33 is seldom what was agreed, and would take 100 weeks to honor.
+fn parse_share(cell: Str) -> Share {
+  if cell.is_empty() { return Share { turns: 0, weeks: 1 } }
+  (top, bottom) = cell.cut('/')
+  turns = top.trim().parse_digits(10) else fail BadShare.not_a_fraction
+  weeks = (bottom else "1").trim().parse_digits(10) else fail BadShare.not_a_fraction
+  if weeks == 0 { fail BadShare.not_a_fraction }
+  if turns > weeks { fail BadShare.above_one }
+  common = turns.gcd(weeks)
+  Share { turns: turns / common, weeks: Weeks.of(weeks / common) else fail BadShare.too_fine }
+}

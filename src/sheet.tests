@@ -1,0 +1,64 @@
+import ./samples { agreement_of }
+
+fn refusal(text: Str) -> Text {
+  _ = parse(text) catch e { return e.message }
+  "accepted"
+}
+
+test "reads a table as it's typed, or as a spreadsheet saves it" {
+  text = each(
+    "name, S0, S1\nneeds, 1, 2\nhard, yes, no\n\nP0, 1/3, 0\nP1, 4 / 6, 1",
+    "\u{feff},S0,\"S1\",\r\nP0,1/3,,\r\nP1,2/3,1,\r\n,,,\r\nHard,YES,,\r\nNeeds,1,2,\r\n",
+    ";S0;S1\nneeds;1;2\nhard;yes\nP0;1/3\nP1;2/3;1\n",
+    "\tS0\tS1\nneeds\t1\t2\nhard\tyes\nP0\t1/3\nP1\t2/3\t1\n",
+    "name,\tS0,\tS1\nneeds,\t1,\t2\nhard,\tyes\nP0,\t1/3\nP1,\t2/3,\t1\n",
+  )
+  expect parse(text) == agreement_of([1, 2], [[(1, 3), (0, 1)], [(2, 3), (1, 1)]], hard: 1)
+}
+
+test "with no hard row, no shift is hard" {
+  expect parse(",S0\nneeds,1\nP0,1") == agreement_of([1], [[(1, 1)]])
+}
+
+test "a share keeps its value" (share: Share) {
+  parsed = parse_share("{share.turns}/{share.weeks}")
+  expect parsed.turns * share.weeks == share.turns * parsed.weeks
+}
+
+test "a share that isn't a fraction names its person and shift" {
+  cell = each("half", "0.5", "50%", "-1/2", "1/0", "0/0", "1/", "/2", "1/2/3", "1 1/2")
+  expect refusal(",Sun\nneeds,1\n\nAnn,{cell}")
+    == "line 4: Ann's share of Sun, \"{cell}\", isn't a fraction such as 1/3"
+}
+
+test "a share that's out of range names its person and shift" {
+  expect refusal(",Sun\nAnn,3/2") == `line 2: Ann's share of Sun, "3/2", is more than every week`
+  expect refusal(",Sun\nAnn,1/3000000001").ends_with("a cycle of more than 3,000,000,000 weeks")
+}
+
+test "a name can't be repeated, missing or unprintable" {
+  expect refusal(",Sun\nZoë Li,1/2\nZOË  li,1/2") == "line 3: ZOË  li is listed twice"
+  expect refusal(",Sun,sun") == "line 1: sun is listed twice"
+  expect refusal(",Sun\nneeds,1\nneeds,2") == "line 3: needs is listed twice"
+  expect refusal(",,Sun") == "line 1: a name is missing"
+  expect refusal(",Sun\n,1") == "line 2: a name is missing"
+  expect refusal(",Sun\n\"A\nB\",1")
+    == "line 2: a name has a line break or another control character"
+}
+
+test "a table of the wrong shape is refused" {
+  expect refusal(" \n") == "the table is empty"
+  expect refusal("Sunday").starts_with("line 1: the first row has to name the shifts")
+  expect refusal(",Sun\nAnn,1").starts_with(`there's no "needs" row`)
+  expect refusal(",Sun\nAnn,1,1") == "line 2: there are more cells than shifts"
+  expect refusal(",Sat,Sun\nneeds,1") == `line 2: Sun needs "", which isn't a number of people`
+  expect refusal(",Sun\nhard,very") == `line 2: say whether Sun is hard with yes or no, not "very"`
+  expect refusal(",Sun\n\"Ann,1").contains("line 2")
+}
+
+test "a damaged table is read or refused, with no panic" (position: u8, new_byte: u8?) {
+  var input = copy ",Sat,\"Sun\"\nneeds,1,1\nhard,yes,no\nAnn,1/2,1/2\nBen,1/2,1/2\n".bytes
+  at = Int(position) % input.size
+  if new_byte is some(byte) { input[at] = byte } else { input.truncate(at) }
+  expect not refusal(input.utf8_lossy()).is_empty()
+}
