@@ -1,0 +1,122 @@
+// Puts a rota, or the reasons that there isn't one, into words.
+import unicode
+import ./agreement { Agreement, Shift, Weeks, max_weeks }
+import ./balance
+import ./cycle
+import ./drift { Scope }
+import ./roster { Roster }
+import ./rota { Rota, Unbalanced }
+
+const drift_heading = """
+    How far ahead of or behind their share each person ever gets, in shifts,
+    counting from week 1 to the end of any week:
+    """
+
+pub fn of_rota(planned: Rota) -> Text {
+  var heading = "The shortest cycle is {planned.weeks.size.with_noun("week")}."
+  if planned.agreed.shifts.any(shift => shift.is_hard) { heading += " Hard shifts are marked *." }
+  "{heading}\n\n{weeks_table(planned)}\n{drift_heading}\n\n{drift_table(planned)}"
+}
+
+fn title(shift: Shift) -> Text {
+  if shift.is_hard { "{shift.name}*" } else { shift.name }
+}
+
+fn weeks_table(planned: Rota) -> Text {
+  shifts = planned.agreed.shifts
+  var header: List<Text> = ["Week"]
+  header += shifts.map(title)
+  var rows: List<List<Text>> = [header]
+  for at, week in planned.weeks {
+    var row: List<Text> = ["{at + 1}"]
+    for shift in 0..shifts.size { row.push(staff(planned.agreed, week, shift)) }
+    rows.push(row)
+  }
+
+  unicode.format_table(rows, [:right])
+}
+
+// The names are joined by a plus, since a name may have a comma in it.
+fn staff(agreed: Agreement, week: Roster, shift: Int) -> Text {
+  var names = List<Str>()
+  for person, duty in week.duties {
+    if duty.is_on(shift) { names.push(agreed.people[person].name) }
+  }
+
+  if names.is_empty() { "-" } else { names.join(" + ") }
+}
+
+fn drift_table(planned: Rota) -> Text {
+  var rows: List<List<Text>> = [["Person", "Shift", "Share", "Turns", "Ahead", "Behind"]]
+  for person, volunteer in planned.agreed.people {
+    for scope in shown_scopes(planned.agreed, person) {
+      worked = scope.worked(person, planned.weeks, planned.agreed.shifts)
+      turns = worked.count(is_on => is_on)
+      furthest = drift.measure(worked)
+      rows.push([
+        volunteer.name,
+        scope_title(scope, planned.agreed.shifts),
+        fraction(turns, worked.size),
+        "{turns}",
+        fraction(furthest.ahead, worked.size),
+        fraction(furthest.behind, worked.size),
+      ])
+    }
+  }
+
+  unicode.format_table(rows, [:left, :left, :right, :right, :right, :right])
+}
+
+// Leaves out a total that would only repeat the row of one shift. Everyone gets at least one row.
+fn shown_scopes(agreed: Agreement, person: Size) -> List<Scope> {
+  scopes = drift.scopes(agreed, person)
+  if scopes.is_empty() { return [:all_shifts] }
+  own = scopes.count(scope => scope is :shift(_))
+  hard = scopes.count(scope => scope is :shift(at) and agreed.shifts[at].is_hard)
+  scopes.filter(scope => match scope {
+    :shift(_) => true
+    :hard_shifts => hard > 1
+    :all_shifts => own > 1
+  })
+}
+
+fn scope_title(scope: Scope, shifts: [Shift]) -> Text {
+  match scope {
+    :shift(at) => title(shifts[at])
+    :hard_shifts => "(hard shifts)"
+    :all_shifts => "(all shifts)"
+  }
+}
+
+// Returns a line for each shift and each person at fault.
+pub fn of_faults(agreed: Agreement, refusal: Unbalanced) -> List<Text> {
+  length = refusal.length
+  var lines = List<Text>()
+  for at in refusal.faults.shifts {
+    shift = agreed.shifts[at]
+    total = fraction(balance.turns_of_shift(agreed, at, length), length)
+    need = shift.need.with_noun("person", "people")
+    lines.push("{shift.name} needs {need}, so its shares must add up to {shift.need}, not {total}")
+  }
+
+  for at in refusal.faults.people {
+    person = agreed.people[at]
+    total = fraction(balance.turns_of_person(person, length), length)
+    lines.push("{person.name}'s shares add up to {total}, which is more than one shift a week")
+  }
+
+  lines
+}
+
+pub fn of_too_long(agreed: Agreement, refusal: cycle.TooLong) -> Text {
+  whose = "{agreed.people[refusal.person].name}'s share of {agreed.shifts[refusal.shift].name}"
+  "{whose} takes the cycle past {max_weeks.with_commas()} weeks: use simpler fractions"
+}
+
+// Writes a fraction in its lowest terms.
+fn fraction(top: Int, bottom: Weeks) -> Text {
+  common = top.gcd(bottom)
+  if common == bottom { "{top / common}" } else { "{top / common}/{bottom / common}" }
+}
+
+expect fraction(4, 6) == "2/3" and fraction(12, 6) == "2" and fraction(0, 6) == "0"
