@@ -5,6 +5,7 @@ import ./counting
 import ./cycle
 import ./decompose
 import ./roster { Roster }
+import ./spread
 
 pub type Rota { pub readonly agreed: Agreement, pub readonly weeks: List<Roster> }
   claim roster.honors(@agreed, @weeks)
@@ -43,7 +44,7 @@ pub fn plan(agreed: Agreement) -> Rota {
 
   if not faults.is_empty() { fail Unbalanced { faults, length } }
 
-  weeks = decompose.into_rosters(agreed, length)
+  weeks = spread.arrange(agreed, decompose.into_rosters(agreed, length))
   if not roster.passes_check(agreed, weeks) { panic("the rota breaks the agreement") }
   Rota { agreed, weeks }
 }
