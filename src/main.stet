@@ -1,10 +1,14 @@
 // rota [FILE]
 import cli
 import io
+import ./agreement { Agreement }
+import ./balance
 import ./cycle
 import ./report
 import ./rota
 import ./sheet
+
+const long_cycle_weeks = 520  // about ten years
 
 // Turns agreed shares of shifts into the shortest cycle of weekly rosters.
 //
@@ -27,8 +31,18 @@ Options is cli.Cli { file as "FILE" }
 // The table can't be made into a rota. There's a line for each reason.
 data Refused { reasons: List<Text> }
 
+// A few awkward fractions can need millions of weeks, so this is said before the work starts.
+fn warn_if_long(agreed: Agreement) {
+  length = cycle.shortest(agreed) catch cycle.TooLong(_) { return }  // That's refused instead.
+  if length > long_cycle_weeks and balance.faults(agreed, length).is_empty() {
+    advice = "simpler fractions would give a shorter one"
+    io.print_error("rota: note: these shares need a cycle of {length.with_noun("week")}; {advice}")
+  }
+}
+
 fn rota_for(table: Str) -> Text {
   agreed = sheet.parse(table) catch e { fail Refused { reasons: [e.message] } }
+  warn_if_long(agreed)
   planned = rota.plan(agreed) catch e {
     reasons: List<Text> = match e {
       cycle.TooLong(refusal) => [report.of_too_long(agreed, refusal)]

@@ -78,6 +78,16 @@ test "refuses a bad cell, and a cycle too long to count" with scenarios {
   })
 }
 
+test "a cycle of over ten years is printed, with a note" with scenarios {
+  with_tool(() => {
+    run = run_command("", input: ",Sun\nneeds,1\nAnn,1/521\nBen,520/521")
+    expect run.exit_code == 0 and run.stdout.starts_with("The shortest cycle is 521 weeks.\n")
+    expect run.stderr.starts_with("rota: note: these shares need a cycle of 521 weeks;")
+    expect run_command("", input: ",Sun\nneeds,1\nAnn,1/521")
+      == refused("rota: Sun needs 1 person, so its shares must add up to 1, not 1/521\n")
+  })
+}
+
 test "input that can't be read exits with 2" with scenarios {
   with_tool(() => {
     expect run_command("x")
