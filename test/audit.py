@@ -1,0 +1,87 @@
+#!/usr/bin/env python3
+"""Gives the built program random tables, and audits what it prints with Python's own fractions."""
+import math
+import os
+import random
+import re
+import subprocess
+from fractions import Fraction
+
+
+def deal(rng, people, needs, weeks):
+    """Returns shares that add up, by dealing out the shifts for a few weeks at a time."""
+    seats = [shift for shift, need in enumerate(needs) for _ in range(need)]
+    shares = [[Fraction(0)] * len(needs) for _ in range(people)]
+    left = weeks
+    while left:
+        stint = rng.randint(1, min(left, weeks // 4 + 1))
+        left -= stint
+        for person, shift in zip(rng.sample(range(people), len(seats)), seats):
+            shares[person][shift] += Fraction(stint, weeks)
+    return shares
+
+
+def run(needs, hard, shares):
+    rows = [["name"] + [f"S{at}" for at in range(len(needs))], ["needs"] + needs]
+    rows += [["hard"] + ["yes"] * hard] + [[f"P{at}"] + row for at, row in enumerate(shares)]
+    table = "\n".join(",".join(map(str, row)) for row in rows)
+    return subprocess.run([os.environ["PROGRAM"]], input=table, text=True, capture_output=True)
+
+
+def cells(table):
+    return [re.split(" {2,}", line.strip()) for line in table.splitlines()[1:]]
+
+
+def audit_rota(needs, hard, shares, output):
+    _, weeks_table, _, drift_table = output.split("\n\n")
+    weeks = []
+    for row in cells(weeks_table):
+        staff = [re.findall(r"P(\d+)", cell) for cell in row[1:]]
+        assert [len(names) for names in staff] == needs, "a shift is wrongly staffed"
+        weeks.append({int(name): shift for shift, names in enumerate(staff) for name in names})
+        assert len(weeks[-1]) == sum(needs), "someone works twice"
+    assert len(weeks) == math.lcm(*(share.denominator for row in shares for share in row))
+
+    totals = {"(all shifts)": range(len(needs)), "(hard shifts)": range(hard)}
+    unseen = {(person, at) for person, row in enumerate(shares) for at, s in enumerate(row) if s}
+    for name, scope, *printed in cells(drift_table):
+        person = int(name[1:])
+        shifts = totals[scope] if scope in totals else [int(scope.strip("S*"))]
+        if scope not in totals:
+            unseen.remove((person, shifts[0]))
+        share = sum(shares[person][shift] for shift in shifts)
+        leads = [0]
+        for week in weeks:
+            leads.append(leads[-1] + (week.get(person) in shifts) - share)
+        assert leads[-1] == 0, f"{name} doesn't get their share of {scope}"
+        assert printed == [str(n) for n in (share, share * len(weeks), max(leads), -min(leads))]
+    assert not unseen, "a share has no row"
+
+
+def audit(needs, hard, shares):
+    done = run(needs, hard, shares)
+    faults = [f"S{at}" for at, need in enumerate(needs) if sum(row[at] for row in shares) != need]
+    faults += [f"P{at}" for at, row in enumerate(shares) if sum(row) > 1]
+    assert re.findall(r"[SP]\d+", done.stderr) == faults, done.stderr
+    if faults:
+        assert (done.returncode, done.stdout) == (1, "")
+    else:
+        assert done.returncode == 0, done.stderr
+        audit_rota(needs, hard, shares, done.stdout)
+
+
+def main():
+    rng = random.Random(1)
+    for _ in range(60):
+        needs = [rng.randint(0, 3) for _ in range(rng.randint(1, 4))]
+        shares = deal(rng, max(1, sum(needs) + rng.randint(0, 4)), needs, rng.randint(1, 15))
+        hard = rng.randint(0, len(needs))
+        audit(needs, hard, shares)
+        rng.choice(shares)[rng.randrange(len(needs))] = Fraction(rng.randint(0, 4), 4)
+        audit(needs, hard, shares)
+
+    audit([3] * 21, 8, deal(rng, 200, [3] * 21, 120))  # a large team
+    audit([1, 2, 2], 2, deal(rng, 8, [1, 2, 2], 27_720))  # a cycle for every fraction to twelfths
+
+
+main()
