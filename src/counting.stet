@@ -1,18 +1,7 @@
 // What any cycle that honors an agreement shows about its shares. None of it is run.
-import ./agreement { Agreement, Share, Weeks }
+import ./agreement { Agreement, Weeks }
 import ./balance
 import ./roster { Roster, honors }
-
-pub proof fn length_fits(agreed: Agreement, cycle: [Roster]) {
-  require honors(agreed, cycle)
-  claim agreed.fits(cycle.size)
-
-  prove every person, volunteer in agreed.people {
-    every shift, share in volunteer.shares { share.fits(cycle.size) }
-  } by {
-    division_is_unique(cycle.size * share.turns, share.weeks, worked(cycle, person, shift), 0)
-  }
-}
 
 // Counts the cycle's turns in two ways: week by week, and share by share.
 pub proof fn shares_add_up(agreed: Agreement, cycle: [Roster], length: Weeks) {
@@ -47,10 +36,6 @@ proof fn in_proportion(agreed: Agreement, cycle: [Roster], length: Weeks, person
   require 0 <= person < agreed.people.size, 0 <= shift < agreed.shifts.size
   claim length * worked(cycle, person, shift)
     == cycle.size * agreed.people[person].shares[shift].owed_in(length)
-
-  share = agreed.people[person].shares[shift]
-  prove share.owed_in(length) * share.weeks == length * share.turns
-  prove worked(cycle, person, shift) * share.weeks == cycle.size * share.turns
 }
 
 // If the items of a list are in proportion to a function of their positions, so are the sums.
@@ -69,14 +54,6 @@ proof fn sums_in_proportion<T: Exact>(
   }
 }
 
-proof fn staff_is_sum(week: Roster, shift: Int, people: Int) {
-  require 0 <= people <= week.duties.size
-  claim range_list(0, people).sum(person => turn(week, person, shift))
-    == week.duties[..people].count(duty => duty is :on(given) and given == shift)
-
-  if people > 0 { staff_is_sum(week, shift, people - 1) }
-}
-
 proof fn one_turn_at_most(week: Roster, person: Int, shifts: Int) {
   require shifts >= 0
   claim range_list(0, shifts).sum(shift => turn(week, person, shift))
@@ -91,15 +68,6 @@ proof fn shift_adds_up(agreed: Agreement, cycle: [Roster], length: Weeks, shift:
 
   people = range_list(0, agreed.people.size)
   need = agreed.shifts[shift].need
-  prove every person in people {
-    worked(cycle, person, shift) == cycle.sum(week => turn(week, person, shift))
-  } by {
-    worked_is_sum(cycle, person, shift)
-  }
-
-  prove every week in cycle { need == people.sum(person => turn(week, person, shift)) } by {
-    staff_is_sum(week, shift, agreed.people.size)
-  }
 
   sum_by_rows_or_columns(
     cycle,

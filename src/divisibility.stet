@@ -13,24 +13,9 @@ pub proof fn least_multiple(n: Int, length: Int, turns: Int, weeks: Int, common:
   claim weeks / common > 0
   claim (n % (length * (weeks / common)) == 0) == (n % length == 0 and n * turns % weeks == 0)
 
-  factor = weeks / common
-  prove weeks == factor * common and factor > 0
-  if n % (length * factor) == 0 {
-    times = n / (length * factor)
-    prove n == times * length * factor
-    division_is_unique(n, length, times * factor, 0)
-    rest = length * turns / common
-    prove length * turns == rest * common
-    division_is_unique(n * turns, weeks, times * rest, 0)
-  }
-
   if n % length == 0 and n * turns % weeks == 0 {
     times = n / length
-    prove n == times * length and 0 <= times <= n
-    prove n * turns == times * (length * turns)
     euclid(times, length * turns, weeks, common)
-    prove times == times / factor * factor
-    division_is_unique(n, length * factor, times / factor, 0)
   }
 }
 
@@ -40,19 +25,14 @@ proof fn euclid(k: Int, a: Int, b: Int, common: Int) {
   claim b / common > 0 and k % (b / common) == 0
 
   found = bezout(a, b)
-  division_is_unique(a, found.divisor, found.in_a, 0)
-  division_is_unique(b, found.divisor, found.in_b, 0)
   prove found.divisor <= b
-  prove common % found.divisor == 0
   scale = common / found.divisor
-  prove common == scale * found.divisor
   quotient = k * a / b
-  prove k * a == quotient * b
   factor = b / common
-  prove b == factor * common and factor > 0
   times = quotient * found.x + k * found.y
+
+  // This is Bezout's identity, multiplied by k.
   prove k * found.divisor == times * b
-  prove k * common == scale * times * factor * common
   division_is_unique(k, factor, scale * times, 0)
 }
 

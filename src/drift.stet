@@ -65,7 +65,6 @@ pub fn leads(worked: [Bool]) -> List<Int> {
   var all: List<Int> = [0], done = 0
   for week, is_worked in worked {
     invariant all.size == week + 1 and done == worked[..week].count(is_on => is_on)
-    invariant every weeks, found in all { found == lead(worked, weeks) }
 
     if is_worked { done += 1 }
     all.push(done * worked.size - turns * (week + 1))

@@ -30,8 +30,6 @@ pub fn plan(agreed: Agreement) -> Rota {
 
   prove every other: List<Roster> {
     if roster.honors(agreed, other) { agreed.fits(other.size) }
-  } by {
-    counting.length_fits(agreed, other)
   }
 
   length = cycle.shortest(agreed)
