@@ -15,7 +15,7 @@ fn Row.cell(self, column: Size) -> Str {
 fn Row.problem(self, what: Str) -> Unreadable { Unreadable { message: "line {@line}: {what}" } }
 
 pub fn parse(text: Str) -> Agreement {
-  rows = filled_rows(text) catch e { fail Unreadable { message: "{e}" } }
+  rows = filled_rows(text) catch csv.ParseError(e) { fail Unreadable { message: "{e}" } }
   header = rows.first() else fail Unreadable { message: "the table is empty" }
   var shifts = parse_header(header), people = List<Person>(), labels = Set<Text>()
   for row in rows[1..] {
@@ -46,7 +46,12 @@ fn filled_rows(text: Str) -> List<Row> {
   while reader.next() {
     cells: List<Text> = reader.row.map(cell => copy unicode.trim(cell))
     last = cells.find_last_where(cell => not cell.is_empty()) else continue
-    rows.push(Row { line: reader.line, label: cells[0], cells: cells[1..last + 1] })
+    row = Row { line: reader.line, label: cells[0], cells: cells[1..last + 1] }
+    if cells.any(cell => cell.chars.any(char => char.is_unsafe_to_print())) {
+      fail row.problem("a cell has a line break or another control character")
+    }
+
+    rows.push(row)
   }
 
   rows
@@ -66,10 +71,6 @@ fn parse_header(header: Row) -> List<Shift> {
 // differ only in case or spacing count as the same.
 fn add_name(edit taken: Set<Text>, name: Str, row: Row) -> Text {
   if name.is_empty() { fail row.problem("a name is missing") }
-  if name.chars.any(char => char.is_unsafe_to_print()) {
-    fail row.problem("a name has a line break or another control character")
-  }
-
   key = unicode.name_key(unicode.words(name).join(" "))
   if not taken.add(key) { fail row.problem("{name} is listed twice") }
   key

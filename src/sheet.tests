@@ -43,7 +43,12 @@ test "a name can't be repeated, missing or unprintable" {
   expect refusal(",,Sun") == "line 1: a name is missing"
   expect refusal(",Sun\n,1") == "line 2: a name is missing"
   expect refusal(",Sun\n\"A\nB\",1")
-    == "line 2: a name has a line break or another control character"
+    == "line 2: a cell has a line break or another control character"
+}
+
+test "a refusal doesn't pass a cell's escape codes to the terminal" {
+  expect refusal(",Sun\nAnn,\u{1b}[31m")
+    == "line 2: a cell has a line break or another control character"
 }
 
 test "a table of the wrong shape is refused" {
