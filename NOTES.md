@@ -17,3 +17,19 @@
 4. No shorter cycle could honor every share.
 5. Shares that can't add up are refused, naming each person or shift at fault, and nobody else.
 6. I never get further ahead or behind than the printout says, and I do get that far.
+
+## Other rules
+- Decimals and percentages are refused, since 0.33 is seldom what was agreed.
+- Cells may be separated by commas, semicolons, tabs or bars. Blank rows are skipped, the cells that
+  a short row leaves off count as blank, and the top left cell is ignored.
+- The `needs` and `hard` rows may come anywhere below the first, so nobody can have those names.
+- A shift may need 0 people, and a person may have no shares.
+- Names that differ only in case or spacing are the same, and a repeated one is refused. So is a
+  cell with a control character in it.
+- A table with badly written cells is refused for the first of them, with its line.
+- A cycle of over 520 weeks gets a note on standard error, and is then worked out as usual.
+- A cycle of over three billion weeks is beyond the arithmetic. It's refused before the shares are
+  added up, naming the share that takes it past that.
+- The same table always gives the same rota.
+- Being ahead or behind is measured from the start of week 1. A person gets a row for their hard
+  shifts together, or all their shifts together, only if that covers more than one shift.
