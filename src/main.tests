@@ -56,6 +56,19 @@ test "a person with several hard shifts gets a total for them" with scenarios {
   })
 }
 
+test "in the printed rota, everyone's hard shifts come every other week" with scenarios {
+  with_tool(() => {
+    names = ["Ann", "Ben", "Cat", "Dev"]
+    table = ",Fri,Sat\nneeds,1,1\nhard,yes,yes\n" + names.map(name => "{name},1/4,1/4").join("\n")
+    output = run_command("", input: table).stdout
+    weeks = output.lines()[3..7]
+    for name in names {
+      worked = weeks.map(week => if week.contains(name) { "on" } else { "off" }).join(" ")
+      expect worked == "on off on off" or worked == "off on off on"
+    }
+  })
+}
+
 test "names every shift and person at fault, and prints no rota" with scenarios {
   with_tool(() => {
     table = ",Fri,Sat,Sun\nneeds,1,1,2\nAnn,1/2,2/3\nBen,1/2\nCat,,2/3\nDev,,,1"

@@ -1,35 +1,11 @@
 #!/usr/bin/env python3
 """Gives the built program random tables, and audits what it prints with Python's own fractions."""
 import math
-import os
 import random
 import re
-import subprocess
 from fractions import Fraction
 
-
-def deal(rng, people, needs, weeks):
-    """Returns shares that add up, by dealing out the shifts for a few weeks at a time."""
-    seats = [shift for shift, need in enumerate(needs) for _ in range(need)]
-    shares = [[Fraction(0)] * len(needs) for _ in range(people)]
-    left = weeks
-    while left:
-        stint = rng.randint(1, min(left, weeks // 4 + 1))
-        left -= stint
-        for person, shift in zip(rng.sample(range(people), len(seats)), seats):
-            shares[person][shift] += Fraction(stint, weeks)
-    return shares
-
-
-def run(needs, hard, shares):
-    rows = [["name"] + [f"S{at}" for at in range(len(needs))], ["needs"] + needs]
-    rows += [["hard"] + ["yes"] * hard] + [[f"P{at}"] + row for at, row in enumerate(shares)]
-    table = "\n".join(",".join(map(str, row)) for row in rows)
-    return subprocess.run([os.environ["PROGRAM"]], input=table, text=True, capture_output=True)
-
-
-def cells(table):
-    return [re.split(" {2,}", line.strip()) for line in table.splitlines()[1:]]
+from tables import cells, deal, run
 
 
 def audit_rota(needs, hard, shares, output):
