@@ -25,6 +25,26 @@ pub spec fn adds_up(agreed: Agreement, length: Int) -> Bool {
     and every person in agreed.people { owed_by_person(person, length) <= length }
 }
 
+// Each shift and person at fault is listed once, in the table's order, and nobody else is.
+pub spec fn Faults.are_exactly_those_of(self, agreed: Agreement, length: Int) -> Bool {
+  every shift: Int {
+    @shifts.has(shift)
+      == (0 <= shift < agreed.shifts.size
+        and owed_on_shift(agreed, shift, length) != agreed.shifts[shift].need * length)
+  }
+    and every person: Int {
+      @people.has(person)
+        == (0 <= person < agreed.people.size
+          and owed_by_person(agreed.people[person], length) > length)
+    }
+    and is_rising(@shifts)
+    and is_rising(@people)
+}
+
+spec fn is_rising(positions: [Int]) -> Bool {
+  every at in 1..positions.size { positions[at - 1] < positions[at] }
+}
+
 pub fn turns_of_shift(agreed: Agreement, shift: Int, length: Weeks) -> Int {
   require 0 <= shift < agreed.shifts.size
   claim result == owed_on_shift(agreed, shift, length)
@@ -40,17 +60,7 @@ pub fn turns_of_person(person: Person, length: Weeks) -> Int {
 
 pub fn faults(agreed: Agreement, length: Weeks) -> Faults {
   claim result.is_empty() == adds_up(agreed, length)
-  claim every shift: Int {
-    result.shifts.has(shift)
-      == (0 <= shift < agreed.shifts.size
-        and owed_on_shift(agreed, shift, length) != agreed.shifts[shift].need * length)
-  }
-
-  claim every person: Int {
-    result.people.has(person)
-      == (0 <= person < agreed.people.size
-        and owed_by_person(agreed.people[person], length) > length)
-  }
+  claim result.are_exactly_those_of(agreed, length)
 
   var shifts = List<Int>(), people = List<Int>()
   for at, shift in agreed.shifts {

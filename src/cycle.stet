@@ -5,6 +5,23 @@ import ./divisibility
 // The share that takes the cycle past `max_weeks`.
 pub data TooLong { person: Size, shift: Size }
 
+// Whether a cycle of this length fits every share that comes before the given one in the table.
+pub spec fn fits_before(agreed: Agreement, person: Int, shift: Int, length: Int) -> Bool {
+  require 0 <= person < agreed.people.size, 0 <= shift <= agreed.shifts.size
+
+  every earlier in agreed.people[..person] {
+    every share in earlier.shares { share.fits(length) }
+  } and every share in agreed.people[person].shares[..shift] { share.fits(length) }
+}
+
+// The shares before this one fit a cycle that isn't too long, and with this one they fit none.
+pub spec fn TooLong.is_first_too_many(self, agreed: Agreement) -> Bool {
+  @person < agreed.people.size
+    and @shift < agreed.shifts.size
+    and any length in 1..=max_weeks { fits_before(agreed, @person, @shift, length) }
+    and every length in 1..=max_weeks { not fits_before(agreed, @person, @shift + 1, length) }
+}
+
 // Returns the fewest weeks in which every share comes to a whole number of turns.
 pub fn shortest(agreed: Agreement) -> Weeks {
   claim if succeeds { agreed.fits(result) }
@@ -15,6 +32,8 @@ pub fn shortest(agreed: Agreement) -> Weeks {
   claim if fails {
     every weeks in 1..=max_weeks { not agreed.fits(weeks) }
   }
+
+  claim if fails refusal { refusal.is_first_too_many(agreed) }
 
   var length: Weeks = 1
   for person, volunteer in agreed.people {
@@ -35,6 +54,7 @@ pub fn shortest(agreed: Agreement) -> Weeks {
         }
       }
 
+      prove fits_before(agreed, person, shift, length)
       length = Weeks.of(stretched(length, share)) else fail TooLong { person, shift }
     }
   }

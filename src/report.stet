@@ -90,6 +90,13 @@ fn scope_title(scope: Scope, shifts: [Shift]) -> Text {
 
 // Returns a line for each shift and each person at fault.
 pub fn of_faults(agreed: Agreement, refusal: Unbalanced) -> List<Text> {
+  spec shifts = refusal.faults.shifts
+  claim result.size == shifts.size + refusal.faults.people.size
+  claim every at, shift in shifts { result[at].starts_with("{agreed.shifts[shift].name} needs ") }
+  claim every at, person in refusal.faults.people {
+    result[shifts.size + at].starts_with("{agreed.people[person].name}'s shares ")
+  }
+
   length = refusal.length
   var lines = List<Text>()
   for at in refusal.faults.shifts {

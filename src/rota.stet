@@ -28,6 +28,15 @@ pub fn plan(agreed: Agreement) -> Rota {
     }
   }
 
+  // The faults are counted over a cycle that fits every share, so no rounding can hide or add one.
+  claim if fails Unbalanced(refusal) {
+    agreed.fits(refusal.length)
+      and not refusal.faults.is_empty()
+      and refusal.faults.are_exactly_those_of(agreed, refusal.length)
+  }
+
+  claim if fails cycle.TooLong(refusal) { refusal.is_first_too_many(agreed) }
+
   prove every other: List<Roster> {
     if roster.honors(agreed, other) { agreed.fits(other.size) }
   }

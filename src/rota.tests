@@ -8,6 +8,18 @@ test "shares that don't add up get no rota" {
   expect plan(agreement_of([1], [[(1, 2)], [(1, 3)]])) fails Unbalanced { length: 6, .. }
 }
 
+test "a refusal carries every shift and person at fault" {
+  rows: List<List<(Int, Int)>> = [
+    [(1, 2), (1, 2), (1, 3)],
+    [(1, 3), (0, 1), (0, 1)],
+    [(0, 1), (1, 2), (1, 1)],
+  ]
+  expect plan(agreement_of([1, 1, 1], rows)) fails Unbalanced {
+    faults: balance.Faults { shifts: [0, 2], people: [0, 2] },
+    length: 6,
+  }
+}
+
 test "any shares that came from a rota get one that's no longer" (drawn: Solvable) {
   agreed = drawn.agreement()
   weeks = plan(agreed).weeks
