@@ -16,8 +16,16 @@ pub fn Scope.covers(self, duty: Duty, shifts: [Shift]) -> Bool {
 
 // Returns the scopes in which the person has any share.
 pub fn scopes(agreed: Agreement, person: Size) -> List<Scope> {
+  claim every at, share in agreed.people[person].shares {
+    if share.turns > 0 { result.has(:shift(at)) }
+  }
+
   var own = List<Scope>(), has_hard = false
   for at, share in agreed.people[person].shares {
+    invariant every done in 0..at {
+      if agreed.people[person].shares[done].turns > 0 { own.has(:shift(done)) }
+    }
+
     if share.turns == 0 { continue }
     own.push(:shift(at))
     if agreed.shifts[at].is_hard { has_hard = true }

@@ -6,6 +6,7 @@ import ./cycle
 import ./drift { Scope }
 import ./roster { Roster }
 import ./rota { Rota, Unbalanced }
+import ./standing
 
 const drift_heading = """
     How far ahead of or behind their share each person ever gets, in shifts,
@@ -48,36 +49,19 @@ fn staff(agreed: Agreement, week: Roster, shift: Int) -> Text {
 
 fn drift_table(planned: Rota) -> Text {
   var rows: List<List<Text>> = [["Person", "Shift", "Share", "Turns", "Ahead", "Behind"]]
-  for person, volunteer in planned.agreed.people {
-    for scope in shown_scopes(planned.agreed, person) {
-      worked = scope.worked(person, planned.weeks, planned.agreed.shifts)
-      turns = worked.count(is_on => is_on)
-      furthest = drift.measure(worked)
-      rows.push([
-        volunteer.name,
-        scope_title(scope, planned.agreed.shifts),
-        fraction(turns, worked.size),
-        "{turns}",
-        fraction(furthest.ahead, worked.size),
-        fraction(furthest.behind, worked.size),
-      ])
-    }
+  length = planned.weeks.size
+  for row in standing.all(planned) {
+    rows.push([
+      planned.agreed.people[row.person].name,
+      scope_title(row.scope, planned.agreed.shifts),
+      fraction(row.turns, length),
+      "{row.turns}",
+      fraction(row.ahead, length),
+      fraction(row.behind, length),
+    ])
   }
 
   unicode.format_table(rows, [:left, :left, :right, :right, :right, :right])
-}
-
-// Leaves out a total that would only repeat the row of one shift. Everyone gets at least one row.
-fn shown_scopes(agreed: Agreement, person: Size) -> List<Scope> {
-  scopes = drift.scopes(agreed, person)
-  if scopes.is_empty() { return [:all_shifts] }
-  own = scopes.count(scope => scope is :shift(_))
-  hard = scopes.count(scope => scope is :shift(at) and agreed.shifts[at].is_hard)
-  scopes.filter(scope => match scope {
-    :shift(_) => true
-    :hard_shifts => hard > 1
-    :all_shifts => own > 1
-  })
 }
 
 fn scope_title(scope: Scope, shifts: [Shift]) -> Text {

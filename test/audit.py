@@ -8,6 +8,17 @@ from fractions import Fraction
 from tables import cells, deal, run
 
 
+def drift_rows(person, shares, hard):
+    """Returns the rows that a person should get, each with the shifts that it counts."""
+    own = [at for at, share in enumerate(shares) if share]
+    rows = [(person, f"S{at}*" if at < hard else f"S{at}", [at]) for at in own]
+    if sum(at < hard for at in own) > 1:
+        rows.append((person, "(hard shifts)", range(hard)))
+    if len(own) != 1:
+        rows.append((person, "(all shifts)", range(len(shares))))
+    return rows
+
+
 def audit_rota(needs, hard, shares, output):
     _, weeks_table, _, drift_table = output.split("\n\n")
     weeks = []
@@ -18,20 +29,15 @@ def audit_rota(needs, hard, shares, output):
         assert len(weeks[-1]) == sum(needs), "someone works twice"
     assert len(weeks) == math.lcm(*(share.denominator for row in shares for share in row))
 
-    totals = {"(all shifts)": range(len(needs)), "(hard shifts)": range(hard)}
-    unseen = {(person, at) for person, row in enumerate(shares) for at, s in enumerate(row) if s}
-    for name, scope, *printed in cells(drift_table):
-        person = int(name[1:])
-        shifts = totals[scope] if scope in totals else [int(scope.strip("S*"))]
-        if scope not in totals:
-            unseen.remove((person, shifts[0]))
+    rows = [row for person, own in enumerate(shares) for row in drift_rows(person, own, hard)]
+    assert [row[:2] for row in cells(drift_table)] == [[f"P{p}", scope] for p, scope, _ in rows]
+    for (person, _, shifts), (name, scope, *printed) in zip(rows, cells(drift_table)):
         share = sum(shares[person][shift] for shift in shifts)
         leads = [0]
         for week in weeks:
             leads.append(leads[-1] + (week.get(person) in shifts) - share)
         assert leads[-1] == 0, f"{name} doesn't get their share of {scope}"
         assert printed == [str(n) for n in (share, share * len(weeks), max(leads), -min(leads))]
-    assert not unseen, "a share has no row"
 
 
 def audit(needs, hard, shares):

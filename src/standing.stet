@@ -1,0 +1,197 @@
+// The figures that are printed for each person: their turns, and how far from their share they get.
+import ./agreement { Agreement }
+import ./balance
+import ./drift { Scope }
+import ./roster { Roster }
+import ./rota { Rota }
+
+// `turns` is for a whole cycle. `ahead` and `behind` count in parts of a shift, where a shift has
+// as many parts as the cycle has weeks.
+pub data Standing { person: Size, scope: Scope, turns: Int, ahead: Int, behind: Int }
+
+spec fn includes(scope: Scope, agreed: Agreement, shift: Int) -> Bool {
+  0 <= shift < agreed.shifts.size and match scope {
+    :all_shifts => true
+    :hard_shifts => agreed.shifts[shift].is_hard
+    :shift(only) => shift == only
+  }
+}
+
+// The turns that the person's agreed shares of the scope's shifts come to in a cycle.
+spec fn owed(agreed: Agreement, person: Int, scope: Scope, length: Int) -> Int {
+  require 0 <= person < agreed.people.size
+
+  range_list(0, agreed.shifts.size).sum(shift => {
+    if includes(scope, agreed, shift) {
+      balance.owed(agreed.people[person], shift, length)
+    } else {
+      0
+    }
+  })
+}
+
+spec fn works(week: Roster, agreed: Agreement, person: Int, scope: Scope) -> Bool {
+  week.duties.get(person) is some(:on(shift)) and includes(scope, agreed, shift)
+}
+
+// The turns that the rota gives the person in its first `weeks` weeks, less their agreed share of
+// that many weeks.
+spec fn lead(planned: Rota, person: Int, scope: Scope, weeks: Int) -> Int {
+  require 0 <= person < planned.agreed.people.size, 0 <= weeks <= planned.weeks.size
+
+  length = planned.weeks.size
+  planned.weeks[..weeks].count(week => works(week, planned.agreed, person, scope)) * length
+    - owed(planned.agreed, person, scope, length) * weeks
+}
+
+// The lead is 0 when the cycle ends, so the figures also hold each time that it comes round again.
+pub spec fn Standing.is_true_of(self, planned: Rota) -> Bool {
+  length = planned.weeks.size
+  @person < planned.agreed.people.size
+    and planned.agreed.fits(length)  // So no share is rounded.
+    and @turns == owed(planned.agreed, @person, @scope, length)
+    and every weeks in 0..=length { -@behind <= lead(planned, @person, @scope, weeks) <= @ahead }
+    and any weeks in 0..=length { lead(planned, @person, @scope, weeks) == @ahead }
+    and any weeks in 0..=length { lead(planned, @person, @scope, weeks) == -@behind }
+    and lead(planned, @person, @scope, length) == 0
+}
+
+// Returns the rows of the printed table.
+pub fn all(planned: Rota) -> List<Standing> {
+  claim every row in result { row.is_true_of(planned) }
+  claim every person, volunteer in planned.agreed.people {
+    every shift, share in volunteer.shares {
+      if share.turns > 0 {
+        result.any(row => row.person == person and row.scope == :shift(shift))
+      }
+    }
+  }
+
+  var rows = List<Standing>()
+  for person in 0..planned.agreed.people.size {
+    invariant every row in rows { row.is_true_of(planned) }
+    invariant every done, volunteer in planned.agreed.people[..person] {
+      every shift, share in volunteer.shares {
+        if share.turns > 0 {
+          rows.any(row => row.person == done and row.scope == :shift(shift))
+        }
+      }
+    }
+
+    rows += shown_scopes(planned.agreed, person).map(scope => of(planned, person, scope))
+  }
+
+  rows
+}
+
+fn of(planned: Rota, person: Size, scope: Scope) -> Standing {
+  require person < planned.agreed.people.size
+  claim result.person == person and result.scope == scope
+  claim result.is_true_of(planned)
+
+  prove planned.agreed.fits(planned.weeks.size)
+  worked = scope.worked(person, planned.weeks, planned.agreed.shifts)
+  prove every at, week in planned.weeks { worked[at] == works(week, planned.agreed, person, scope) }
+  proof works_what_is_owed(planned.agreed, planned.weeks, person, scope)
+  prove every weeks in 0..=worked.size {
+    drift.lead(worked, weeks) == lead(planned, person, scope, weeks)
+  } by {
+    counts_agree(worked[..weeks], planned.weeks[..weeks], planned.agreed, person, scope)
+    counts_agree(worked, planned.weeks, planned.agreed, person, scope)
+  }
+
+  proof counts_agree(worked, planned.weeks, planned.agreed, person, scope)
+
+  furthest = drift.measure(worked)
+  turns = worked.count(is_on => is_on)
+  Standing { person, scope, turns, ahead: furthest.ahead, behind: furthest.behind }
+}
+
+// Leaves out a total that would only repeat the row of one shift. Everyone gets at least one row.
+fn shown_scopes(agreed: Agreement, person: Size) -> List<Scope> {
+  require person < agreed.people.size
+  claim every shift, share in agreed.people[person].shares {
+    if share.turns > 0 { result.has(:shift(shift)) }
+  }
+
+  scopes = drift.scopes(agreed, person)
+  if scopes.is_empty() { return [:all_shifts] }
+  own = scopes.count(scope => scope is :shift(_))
+  hard = scopes.count(scope => scope is :shift(at) and agreed.shifts[at].is_hard)
+  scopes.filter(scope => match scope {
+    :shift(_) => true
+    :hard_shifts => hard > 1
+    :all_shifts => own > 1
+  })
+}
+
+proof fn counts_agree(
+  worked: [Bool],
+  weeks: [Roster],
+  agreed: Agreement,
+  person: Int,
+  scope: Scope,
+) {
+  require worked.size == weeks.size
+  require every at, week in weeks { worked[at] == works(week, agreed, person, scope) }
+  claim worked.count(is_on => is_on) == weeks.count(week => works(week, agreed, person, scope))
+
+  if weeks.size > 0 {
+    counts_agree(worked[..weeks.size - 1], weeks[..weeks.size - 1], agreed, person, scope)
+  }
+}
+
+spec fn turn(week: Roster, agreed: Agreement, person: Int, scope: Scope, shift: Int) -> Int {
+  if includes(scope, agreed, shift) and week.has_on(person, shift) { 1 } else { 0 }
+}
+
+proof fn one_turn(week: Roster, agreed: Agreement, person: Int, scope: Scope, shifts: Int) {
+  require shifts >= 0
+  claim range_list(0, shifts).sum(shift => turn(week, agreed, person, scope, shift)) == Int(
+    week.duties.get(person) is some(:on(given))
+      and given < shifts
+      and includes(scope, agreed, given)
+  )
+
+  if shifts > 0 { one_turn(week, agreed, person, scope, shifts - 1) }
+}
+
+// Counts the person's turns in two ways: week by week, and share by share.
+proof fn works_what_is_owed(agreed: Agreement, weeks: [Roster], person: Int, scope: Scope) {
+  require roster.honors(agreed, weeks), 0 <= person < agreed.people.size
+  claim weeks.count(week => works(week, agreed, person, scope))
+    == owed(agreed, person, scope, weeks.size)
+
+  shifts = range_list(0, agreed.shifts.size)
+  prove every week in weeks {
+    shifts.sum(shift => turn(week, agreed, person, scope, shift))
+      == Int(works(week, agreed, person, scope))
+  } by {
+    one_turn(week, agreed, person, scope, agreed.shifts.size)
+  }
+
+  prove every shift in shifts {
+    weeks.sum(week => turn(week, agreed, person, scope, shift))
+      == if includes(scope, agreed, shift) {
+        balance.owed(agreed.people[person], shift, weeks.size)
+      } else {
+        0
+      }
+  } by {
+    prove weeks.count(week => week.has_on(person, shift))
+      == balance.owed(agreed.people[person], shift, weeks.size)
+    cases includes(scope, agreed, shift)
+  }
+
+  sum_by_rows_or_columns(
+    weeks,
+    shifts,
+    (week, shift) => turn(week, agreed, person, scope, shift),
+    week => Int(works(week, agreed, person, scope)),
+    shift => if includes(scope, agreed, shift) {
+      balance.owed(agreed.people[person], shift, weeks.size)
+    } else {
+      0
+    },
+  )
+}
