@@ -4,51 +4,93 @@
 // duties, and each duty is owed to people n times over. By the Birkhoff-von Neumann theorem, such a
 // table always holds a complete roster, and what's left is again such a table. So no choice of
 // roster leads to a dead end, and each week can go to whoever is furthest behind.
+//
+// A flow from the graph library proposes that roster. The library doesn't claim that its flows are
+// valid, so the ledger has the last word.
 import graph
-import ./agreement { Agreement, Weeks }
+import ./agreement { Agreement, Person, Weeks }
 import ./balance
+import ./ledger { Ledger }
 import ./roster { Duty, Roster }
 
-// The turns at one duty that one person is owed in a cycle, and how many they've had so far.
-data Quota { person: Size, duty: Duty, turns: Int, given: Int = 0 }
+part proofs/decompose
 
-// The shares have to fit `length`, and have no faults.
 pub fn into_rosters(agreed: Agreement, length: Weeks) -> List<Roster> {
+  proved require agreed.fits(length) and balance.adds_up(agreed, length)
   claim result.size == length
+  claim roster.honors(agreed, result)
 
-  var open = quotas(agreed, length), cycle = List<Roster>()
+  whole = opening_ledger(agreed, length)
+  var left = copy whole, cycle = List<Roster>()
   for week in 0..length {
-    open.retain(quota => quota.given < quota.turns)
-    leads = open.map(quota => quota.given * length - quota.turns * (week + 1))
-    var duties = List.filled(agreed.people.size, Duty.off)
-    chosen = cheapest_roster(agreed, open, as_costs(leads))
-    for at in chosen {
-      edit quota = open[at]
-      duties[quota.person] = quota.duty
-      quota.given += 1
-    }
+    invariant cycle.size == week and left.weeks == length - week
+    invariant left.needs == whole.needs and left.owed.size == agreed.people.size
+    invariant every done in cycle { done.is_complete(agreed) }
+    invariant is_accounted_for(agreed, length, cycle, left.owed)
 
-    cycle.push(Roster { duties })
+    spec before = left.owed
+    picks = left.take_week(furthest_behind(whole, left))
+    next = as_roster(picks, agreed.shifts.size)
+    prove next.is_complete(agreed)
+    proof stays_accounted_for(agreed, length, cycle, before, picks, next, left.owed)
+    cycle.push(next)
   }
 
+  proof all_given(agreed, length, cycle, left)
   cycle
 }
 
-fn quotas(agreed: Agreement, length: Weeks) -> List<Quota> {
-  var all = List<Quota>()
-  for person, volunteer in agreed.people {
-    for shift, share in volunteer.shares {
-      all.push(Quota { person, duty: :on(u32(shift)), turns: share.turns_in(length) })
-    }
+// The duties are the shifts, in their order, and then a week off.
+fn opening_ledger(agreed: Agreement, length: Weeks) -> Ledger {
+  proved require balance.adds_up(agreed, length)
+  claim result.weeks == length and result.needs.size == agreed.shifts.size + 1
+  claim every at, shift in agreed.shifts { result.needs[at] == shift.need }
+  claim is_accounted_for(agreed, length, [], result.owed)
 
-    all.push(Quota {
-      person,
-      duty: :off,
-      turns: length - balance.turns_of_person(volunteer, length),
-    })
+  owed = agreed.people.map(person => turns_by_duty(person, length))
+  var needs: List<Int> = agreed.shifts.map(shift => Int(shift.need))
+  proof opens_level(agreed, length, owed, needs)
+  needs.push(agreed.people.size - needs.sum())
+  Ledger(owed, needs, length)
+}
+
+fn turns_by_duty(person: Person, length: Weeks) -> List<Int> {
+  proved require balance.owed_by_person(person, length) <= length
+  claim is_row_of(person, length, result)
+
+  var turns = person.shares.map(share => share.turns_in(length))
+  prove turns.sum() == balance.owed_by_person(person, length)
+  turns.push(length - turns.sum())
+  turns
+}
+
+fn as_roster(picks: [Int], shifts: Size) -> Roster {
+  proved require every pick in picks { 0 <= pick <= shifts }
+  claim is_roster_of(picks, shifts, result)
+  claim every shift in 0..shifts {
+    result.duties.count(duty => duty is :on(given) and given == shift) == ledger.staff(picks, shift)
   }
 
-  all
+  Roster { duties: picks.map(pick => if pick < shifts { Duty.on(u32(pick)) } else { Duty.off }) }
+}
+
+// A duty at which a person is still owed a turn. `lead` is how far ahead they'd be at the end of
+// this week without it, where a turn has as many parts as the cycle has weeks.
+data Quota { person: Size, duty: Size, lead: Int }
+
+// Proposes a duty for each person.
+fn furthest_behind(whole: Ledger, left: Ledger) -> List<Int> {
+  week = whole.weeks - left.weeks
+  var open = List<Quota>()
+  for person, row in left.owed {
+    for duty, owed in row {
+      if owed == 0 { continue }
+      turns = whole.owed[person][duty]
+      open.push(Quota { person, duty, lead: (turns - owed) * whole.weeks - turns * (week + 1) })
+    }
+  }
+
+  cheapest_week(open, left.owed.size, left.needs)
 }
 
 // Moves and scales the leads into the range that a flow's costs have.
@@ -58,35 +100,27 @@ fn as_costs(leads: [Int]) -> List<u32> {
   leads.map(lead => u32((lead - lowest) / step))
 }
 
-// Picks one quota for each person so that every shift is filled, and returns their positions. It's
-// a flow from the people to their duties, with an edge for each quota.
-fn cheapest_roster(agreed: Agreement, open: [Quota], take costs: List<u32>) -> List<Int> {
-  people = agreed.people.size
-  off = people + agreed.shifts.size
-  (source, sink) = (off + 1, off + 2)
-
-  var edges = List<(Int, Int)>()
-  for quota in open {
-    edges.push((quota.person, if quota.duty is :on(shift) { people + shift } else { off }))
-  }
-
+// Picks one quota for each person so that every duty is filled, and returns their duties. It's a
+// flow from the people to their duties, with an edge for each quota.
+fn cheapest_week(open: [Quota], people: Size, needs: [Int]) -> List<Int> {
+  (source, sink) = (people + needs.size, people + needs.size + 1)
+  var edges: List<(Int, Int)> = open.map(quota => (Int(quota.person), people + quota.duty))
   for person in 0..people { edges.push((source, person)) }
   var capacities = List.filled(edges.size, u32(1))
-  for at, shift in agreed.shifts {
-    edges.push((people + at, sink))
-    capacities.push(u32(shift.need))
+  for duty, need in needs {
+    edges.push((people + duty, sink))
+    capacities.push(u32(need))
   }
 
-  edges.push((off, sink))
-  capacities.push(u32(people - agreed.shifts.sum(shift => shift.need)))
+  var costs = as_costs(open.map(quota => quota.lead))
   costs.grow_to(edges.size, 0)
 
   network = graph.Network.from_edges(sink + 1, edges) else panic("the table fits in a graph")
   flow = network.min_cost_flow(source, sink, capacities, costs, people)
-  var chosen = List<Int>()
-  for at in 0..open.size {
-    if flow.edge_flows[at] > 0 { chosen.push(at) }
+  var picks = List.filled(people, 0)
+  for at, quota in open {
+    if flow.edge_flows[at] > 0 { picks[quota.person] = quota.duty }
   }
 
-  chosen
+  picks
 }

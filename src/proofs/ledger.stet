@@ -70,7 +70,7 @@ proof fn staff_of_set(picks: [Int], set: [Bool]) {
   }
 }
 
-proof fn sum_by_position(items: [Int]) {
+pub proof fn sum_by_position(items: [Int]) {
   claim range_list(0, items.size).sum(at => owed_at(items, at)) == items.sum()
 
   if items.size > 0 { sum_by_position(items[..items.size - 1]) }
