@@ -9,6 +9,8 @@ import ./drift
 import ./pace { Move, Pace }
 import ./roster { Duty, Roster }
 
+part proofs/spread
+
 // The effort is counted in steps, and not by the clock, so a table always gives the same rota.
 // A sweep is one step for each person and week.
 const max_sweeps = 2_000
@@ -20,7 +22,9 @@ const coldest = 0.02
 const max_distance = 26  // in weeks
 
 pub fn arrange(agreed: Agreement, take weeks: List<Roster>) -> List<Roster> {
+  proved require roster.honors(agreed, weeks)
   claim result.size == old weeks.size
+  claim roster.honors(agreed, result)
 
   if weeks.size < 2 { return weeks }
   sweep = weeks.size * agreed.people.size
@@ -33,10 +37,15 @@ pub fn arrange(agreed: Agreement, take weeks: List<Roster>) -> List<Roster> {
 
   var paces = paces_of(agreed, weeks), rng = random.new(1)
   for _ in 0..steps {
+    invariant weeks.size == old weeks.size and roster.honors(agreed, weeks)
+
+    proof all_staffed_alike(agreed, weeks)
     trade = propose(weeks, edit rng)
     tolerated = -temperature * (1.0 - rng.float()).ln()
     if trade.added_cost(weeks, paces, agreed.shifts) < tolerated {
+      spec before = weeks
       trade.apply(edit weeks, edit paces, agreed.shifts)
+      proof trade_keeps_agreement(agreed, trade, before, weeks)
     }
 
     temperature *= cooling
@@ -57,6 +66,14 @@ fn paces_of(agreed: Agreement, weeks: [Roster]) -> List<List<Pace>> {
 data Trade { week: Size, other_week: Size, people: List<Int> }
 
 fn propose(weeks: [Roster], edit rng: random.Rng) -> Trade {
+  proved require weeks.size >= 2
+    and every week in weeks { week.duties.size == weeks[0].duties.size }
+  proved require every one in weeks {
+    every other in weeks { is_staffed_alike(one.duties, other.duties) }
+  }
+
+  claim result.is_even(weeks)
+
   week = rng.below(weeks.size)
   reach = 1 + rng.below(min(weeks.size - 1, max_distance))  // This favors nearby weeks.
   other_week = (week + 1 + rng.below(reach)) % weeks.size
@@ -64,7 +81,9 @@ fn propose(weeks: [Roster], edit rng: random.Rng) -> Trade {
   // A swap of whole weeks is slower to score, so it's tried less often as the team grows.
   team = weeks[week].duties.size
   people = if rng.below(team + 1) == 0 {
-    List.filled_by(team, person => person)
+    everyone = List.filled_by(team, person => person)
+    proof everyone_can_swap(weeks[week].duties, weeks[other_week].duties, everyone)
+    everyone
   } else {
     ring(weeks[week].duties, weeks[other_week].duties, edit rng)
   }
@@ -75,12 +94,22 @@ fn propose(weeks: [Roster], edit rng: random.Rng) -> Trade {
 // Finds people who can swap weeks together, because each would take over the next one's duty, and
 // the last one the first's. It's empty if the weeks are alike.
 fn ring(now: [Duty], then: [Duty], edit rng: random.Rng) -> List<Int> {
+  proved require is_staffed_alike(now, then)
+  claim can_swap(now, then, result)
+
   var person = pick(now.size, edit rng, at => now[at] != then[at]) else return []
   var chain = List<Int>()
   loop {
+    invariant 0 <= person < now.size and now[person] != then[person]
+    invariant is_chain(now, then, chain + [person])
+
     chain.push(person)
     taken = then[person]
-    if chain.find_where(at => now[at] == taken) is some(start) { return chain.split_off(start) }
+    if chain.find_where(at => now[at] == taken) is some(start) {
+      proof ring_can_swap(now, then, chain[start..])
+      return chain.split_off(start)
+    }
+
     person = pick(now.size, edit rng, at => now[at] == taken and then[at] != taken)
       else panic("both weeks have as many people on each duty")
   }
@@ -123,7 +152,12 @@ fn Trade.added_cost(self, weeks: [Roster], paces: [List<Pace>], shifts: [Shift])
 }
 
 fn Trade.apply(self, edit weeks: [Roster], edit paces: [List<Pace>], shifts: [Shift]) {
-  for person in @people {
+  proved require @is_even(weeks)
+  claim is_swapped(self, @people, old weeks, weeks)
+
+  for at, person in @people {
+    invariant is_swapped(self, @people[..at], old weeks, weeks)
+
     for edit own in paces[person] {
       if @move(weeks, person, own.scope, shifts) is some(move) { own.apply(move) }
     }
