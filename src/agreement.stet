@@ -5,6 +5,9 @@ pub const max_weeks = 3_000_000_000
 
 pub type Weeks = Int where 1 <= it <= max_weeks
 
+// For a table with over a billion cells, or a rota that no machine could hold.
+pub fn too_large() -> never { panic("the table is too large") }
+
 // Works a shift `turns` times in every `weeks` weeks. It needn't be in lowest terms.
 pub data Share { turns: Int, weeks: Weeks } where 0 <= turns <= weeks
 

@@ -8,17 +8,31 @@
 // A flow from the graph library proposes that roster. The library doesn't claim that its flows are
 // valid, so the ledger has the last word.
 import graph
-import ./agreement { Agreement, Person, Weeks }
+import ./agreement { Agreement, Person, Weeks, max_weeks, too_large }
 import ./balance
 import ./ledger { Ledger }
 import ./roster { Duty, Roster }
 
 part proofs/decompose
 
+const max_graph_size = 1 << 30  // the library's limit, for nodes and for edges
+
 pub fn into_rosters(agreed: Agreement, length: Weeks) -> List<Roster> {
   proved require agreed.fits(length) and balance.adds_up(agreed, length)
   claim result.size == length
   claim roster.honors(agreed, result)
+
+  // The others in this list are the inner parts of the library's flow, which has no such proof.
+  claim never panics except [
+    too_large,
+    graph.to_potential,
+    graph.Network.edge_of_arc,
+    graph.ResidualNetwork.of,
+    graph.ResidualNetwork.levels,
+    graph.ResidualNetwork.push,
+    graph.ResidualNetwork.push_flow,
+    graph.ResidualNetwork.send_round,
+  ]
 
   whole = opening_ledger(agreed, length)
   var left = copy whole, cycle = List<Roster>()
@@ -71,6 +85,7 @@ fn as_roster(picks: [Int], shifts: Size) -> Roster {
     result.duties.count(duty => duty is :on(given) and given == shift) == ledger.staff(picks, shift)
   }
 
+  if shifts > u32.max_value() { too_large() }
   Roster { duties: picks.map(pick => if pick < shifts { Duty.on(u32(pick)) } else { Duty.off }) }
 }
 
@@ -80,10 +95,23 @@ data Quota { person: Size, duty: Size, lead: Int }
 
 // Proposes a duty for each person.
 fn furthest_behind(whole: Ledger, left: Ledger) -> List<Int> {
+  proved require 0 < left.weeks <= whole.weeks <= max_weeks
+  proved require left.owed.size == whole.owed.size and left.needs == whole.needs
+
   week = whole.weeks - left.weeks
+  proof ledger.is_in_range(whole)
+  proof ledger.is_in_range(left)
   var open = List<Quota>()
   for person, row in left.owed {
+    invariant every quota in open {
+      quota.person < left.owed.size and quota.duty < left.needs.size
+    }
+
     for duty, owed in row {
+      invariant every quota in open {
+        quota.person < left.owed.size and quota.duty < left.needs.size
+      }
+
       if owed == 0 { continue }
       turns = whole.owed[person][duty]
       open.push(Quota { person, duty, lead: (turns - owed) * whole.weeks - turns * (week + 1) })
@@ -96,18 +124,31 @@ fn furthest_behind(whole: Ledger, left: Ledger) -> List<Int> {
 // Moves and scales the leads into the range that a flow's costs have.
 fn as_costs(leads: [Int]) -> List<u32> {
   (some(lowest), some(highest)) = (leads.min(), leads.max()) else return []
-  step = (highest - lowest) / (1 << 32) + 1
-  leads.map(lead => u32((lead - lowest) / step))
+  step = (i128(highest) - lowest) / (1 << 32) + 1
+  leads.map(lead => u32((i128(lead) - lowest) / step))
 }
 
 // Picks one quota for each person so that every duty is filled, and returns their duties. It's a
 // flow from the people to their duties, with an edge for each quota.
 fn cheapest_week(open: [Quota], people: Size, needs: [Int]) -> List<Int> {
+  proved require every quota in open { quota.person < people and quota.duty < needs.size }
+  proved require every need in needs { 0 <= need <= people }
+
+  if open.size + people + needs.size + 2 > max_graph_size { too_large() }
   (source, sink) = (people + needs.size, people + needs.size + 1)
   var edges: List<(Int, Int)> = open.map(quota => (Int(quota.person), people + quota.duty))
-  for person in 0..people { edges.push((source, person)) }
+  for person in 0..people {
+    invariant edges.size == open.size + person
+    invariant every edge in edges { 0 <= edge.0 <= sink and 0 <= edge.1 <= sink }
+
+    edges.push((source, person))
+  }
+
   var capacities = List.filled(edges.size, u32(1))
   for duty, need in needs {
+    invariant edges.size == open.size + people + duty and capacities.size == edges.size
+    invariant every edge in edges { 0 <= edge.0 <= sink and 0 <= edge.1 <= sink }
+
     edges.push((people + duty, sink))
     capacities.push(u32(need))
   }

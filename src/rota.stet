@@ -17,6 +17,11 @@ pub data Unbalanced { faults: balance.Faults, length: Weeks }
 pub fn plan(agreed: Agreement) -> Rota {
   claim if succeeds { result.agreed == agreed }
 
+  // Shares that add up are never refused, unless their cycle is too long to count.
+  claim if cycle.shortest(agreed) returns shortest and balance.adds_up(agreed, shortest) {
+    succeeds
+  }
+
   // Nobody could draw up a shorter rota, or any rota at all for shares that are said not to add up.
   claim every other: List<Roster> {
     if roster.honors(agreed, other) {
@@ -52,6 +57,9 @@ pub fn plan(agreed: Agreement) -> Rota {
   if not faults.is_empty() { fail Unbalanced { faults, length } }
 
   weeks = spread.arrange(agreed, decompose.into_rosters(agreed, length))
+
+  // So the check can't fail. It's cheap, and stays as a second line of defense.
+  prove roster.honors(agreed, weeks)
   if not roster.passes_check(agreed, weeks) { panic("the rota breaks the agreement") }
   Rota { agreed, weeks }
 }

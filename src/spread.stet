@@ -73,6 +73,8 @@ fn propose(weeks: [Roster], edit rng: random.Rng) -> Trade {
   }
 
   claim result.is_even(weeks)
+  claim never panics
+  claim terminates
 
   week = rng.below(weeks.size)
   reach = 1 + rng.below(min(weeks.size - 1, max_distance))  // This favors nearby weeks.
@@ -94,7 +96,7 @@ fn propose(weeks: [Roster], edit rng: random.Rng) -> Trade {
 // Finds people who can swap weeks together, because each would take over the next one's duty, and
 // the last one the first's. It's empty if the weeks are alike.
 fn ring(now: [Duty], then: [Duty], edit rng: random.Rng) -> List<Int> {
-  proved require is_staffed_alike(now, then)
+  proved require now.size > 0 and is_staffed_alike(now, then)
   claim can_swap(now, then, result)
 
   var person = pick(now.size, edit rng, at => now[at] != then[at]) else return []
@@ -102,6 +104,8 @@ fn ring(now: [Duty], then: [Duty], edit rng: random.Rng) -> List<Int> {
   loop {
     invariant 0 <= person < now.size and now[person] != then[person]
     invariant is_chain(now, then, chain + [person])
+    invariant chain.size < now.size
+    decreases now.size - chain.size
 
     chain.push(person)
     taken = then[person]
@@ -110,19 +114,25 @@ fn ring(now: [Duty], then: [Duty], edit rng: random.Rng) -> List<Int> {
       return chain.split_off(start)
     }
 
+    proof someone_gives_up(now, then, person)
     person = pick(now.size, edit rng, at => now[at] == taken and then[at] != taken)
       else panic("both weeks have as many people on each duty")
+    proof chain_fits_team(now, then, chain + [person])
   }
 }
 
 // Searches round the team from a random place.
-fn pick(team: Size, edit rng: random.Rng, suits: fn(Int) -> Bool) -> Int? {
+inline fn pick(team: Size, edit rng: random.Rng, suits: fn(Int) -> Bool) -> Int? {
   start = rng.below(team)
   for person in start..team {
+    invariant every done in start..person { not suits(done) }
+
     if suits(person) { return person }
   }
 
   for person in 0..start {
+    invariant every done in 0..person { not suits(done) }
+
     if suits(person) { return person }
   }
 

@@ -170,3 +170,16 @@ proof fn paid_on_duty(before: [List<Int>], picks: [Int], after: [List<Int>], dut
     paid_on_duty(before[..last], picks[..last], after[..last], duty)
   }
 }
+
+pub proof fn is_in_range(ledger: Ledger) {
+  require ledger.weeks > 0
+  claim every row in ledger.owed {
+    every turns in row { 0 <= turns <= ledger.weeks }
+  }
+
+  claim every need in ledger.needs { 0 <= need <= ledger.owed.size }
+
+  prove every duty, need in ledger.needs { need >= 0 } by {
+    prove ledger.owed.sum(row => owed_at(row, duty)) >= 0
+  }
+}

@@ -60,6 +60,33 @@ spec fn is_chain(now: [Duty], then: [Duty], people: [Int]) -> Bool {
     }
 }
 
+proof fn chain_fits_team(now: [Duty], then: [Duty], people: [Int]) {
+  require is_chain(now, then, people)
+  claim people.size <= now.size
+
+  pigeonhole_in_range(people, person => person, 0, now.size)
+}
+
+proof fn keeps_staff(now: [Duty], then: [Duty], duty: Duty) {
+  require now.size == then.size, every at, given in now { given != duty or then[at] == duty }
+  claim staff(now, duty) <= staff(then, duty)
+
+  last = now.size - 1
+  if last >= 0 { keeps_staff(now[..last], then[..last], duty) }
+}
+
+// If this person would take on a duty by swapping weeks, someone else would give it up.
+proof fn someone_gives_up(now: [Duty], then: [Duty], person: Int) {
+  require is_staffed_alike(now, then), 0 <= person < now.size, now[person] != then[person]
+  claim any at in 0..now.size { now[at] == then[person] and then[at] != then[person] }
+
+  taken = then[person]
+  if every at, given in now { given != taken or then[at] == taken } {
+    keeps_staff(now.with_item_at(person, taken), then, taken)
+    prove staff(now, taken) == staff(then, taken)
+  }
+}
+
 proof fn along_chain(now: [Duty], then: [Duty], people: [Int], duty: Duty) {
   require people.size > 0, is_chain(now, then, people)
   claim among(people, now, duty) - Int(now[people[0]] == duty)
