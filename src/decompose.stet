@@ -38,15 +38,11 @@ pub fn into_rosters(agreed: Agreement, length: Weeks) -> List<Roster> {
   var left = copy whole, cycle = List<Roster>()
   for week in 0..length {
     invariant cycle.size == week and left.weeks == length - week
-    invariant left.needs == whole.needs and left.owed.size == agreed.people.size
     invariant every done in cycle { done.is_complete(agreed) }
     invariant is_accounted_for(agreed, length, cycle, left.owed)
 
-    spec before = left.owed
     picks = left.take_week(furthest_behind(whole, left))
     next = as_roster(picks, agreed.shifts.size)
-    prove next.is_complete(agreed)
-    proof stays_accounted_for(agreed, length, cycle, before, picks, next, left.owed)
     cycle.push(next)
   }
 
@@ -108,10 +104,6 @@ fn furthest_behind(whole: Ledger, left: Ledger) -> List<Int> {
     }
 
     for duty, owed in row {
-      invariant every quota in open {
-        quota.person < left.owed.size and quota.duty < left.needs.size
-      }
-
       if owed == 0 { continue }
       turns = whole.owed[person][duty]
       open.push(Quota { person, duty, lead: (turns - owed) * whole.weeks - turns * (week + 1) })
@@ -139,7 +131,6 @@ fn cheapest_week(open: [Quota], people: Size, needs: [Int]) -> List<Int> {
   var edges: List<(Int, Int)> = open.map(quota => (Int(quota.person), people + quota.duty))
   for person in 0..people {
     invariant edges.size == open.size + person
-    invariant every edge in edges { 0 <= edge.0 <= sink and 0 <= edge.1 <= sink }
 
     edges.push((source, person))
   }

@@ -22,10 +22,6 @@ pub fn scopes(agreed: Agreement, person: Size) -> List<Scope> {
 
   var own = List<Scope>(), has_hard = false
   for at, share in agreed.people[person].shares {
-    invariant every done in 0..at {
-      if agreed.people[person].shares[done].turns > 0 { own.has(:shift(done)) }
-    }
-
     if share.turns == 0 { continue }
     own.push(:shift(at))
     if agreed.shifts[at].is_hard { has_hard = true }

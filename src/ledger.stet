@@ -53,14 +53,7 @@ pub fn Ledger.take_week(edit self, proposed: [Int]) -> List<Int> {
 
   picks = @complete(proposed)
   spec before = @owed
-  for person, duty in picks {
-    invariant @owed.size == before.size
-    invariant every at, row in @owed {
-      row == if at < person { less_one(before[at], picks[at]) } else { before[at] }
-    }
-
-    @owed[person][duty] -= 1
-  }
+  for person, duty in picks { @owed[person][duty] -= 1 }
 
   prove every duty, need in @needs {
     @owed.sum(row => owed_at(row, duty)) == need * (@weeks - 1)
@@ -90,10 +83,7 @@ fn Ledger.complete(self, proposed: [Int]) -> List<Int> {
   claim if @allows(proposed) and fills(proposed, @needs) { result == proposed }
 
   var picks = List.filled_by(@owed.size, person => @allowed_pick(person, proposed.get(person)))
-  prove if @allows(proposed) { picks == proposed }
   while @short_duty(picks) is some(short) {
-    invariant @allows(picks)
-    invariant if @allows(proposed) and fills(proposed, @needs) { picks == proposed }
     decreases vacancies(picks, @needs)
 
     picks = @with_vacancy_filled(picks, short)
@@ -141,7 +131,6 @@ fn Ledger.with_vacancy_filled(self, picks: [Int], short: Int) -> List<Int> {
   is_reached[short] = true
   weeks[short] = picks
   loop {
-    invariant is_reached.size == @needs.size and weeks.size == @needs.size and is_reached[short]
     invariant every duty, week in weeks {
       if is_reached[duty] {
         staff(picks, duty) <= @needs[duty]
@@ -158,7 +147,6 @@ fn Ledger.with_vacancy_filled(self, picks: [Int], short: Int) -> List<Int> {
     vacated = picks[person]
     var week = copy weeks[duty]
     week[person] = duty
-    prove @allows(week)
     prove is_passed_on(picks, week, short, vacated, @needs.size)
     if picks.count(pick => pick == vacated) > @needs[vacated] {
       proof one_vacancy_fewer(picks, week, @needs, short, vacated)

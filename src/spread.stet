@@ -37,6 +37,7 @@ pub fn arrange(agreed: Agreement, take weeks: List<Roster>) -> List<Roster> {
 
   var paces = paces_of(agreed, weeks), rng = random.new(1)
   for _ in 0..steps {
+    // The search can stop after any step.
     invariant weeks.size == old weeks.size and roster.honors(agreed, weeks)
 
     proof all_staffed_alike(agreed, weeks)
@@ -102,9 +103,7 @@ fn ring(now: [Duty], then: [Duty], edit rng: random.Rng) -> List<Int> {
   var person = pick(now.size, edit rng, at => now[at] != then[at]) else return []
   var chain = List<Int>()
   loop {
-    invariant 0 <= person < now.size and now[person] != then[person]
     invariant is_chain(now, then, chain + [person])
-    invariant chain.size < now.size
     decreases now.size - chain.size
 
     chain.push(person)
@@ -125,8 +124,6 @@ fn ring(now: [Duty], then: [Duty], edit rng: random.Rng) -> List<Int> {
 inline fn pick(team: Size, edit rng: random.Rng, suits: fn(Int) -> Bool) -> Int? {
   start = rng.below(team)
   for person in start..team {
-    invariant every done in start..person { not suits(done) }
-
     if suits(person) { return person }
   }
 

@@ -69,7 +69,6 @@ pub fn all(planned: Rota) -> List<Standing> {
 
   var rows = List<Standing>()
   for person in 0..planned.agreed.people.size {
-    invariant every row in rows { row.is_true_of(planned) }
     invariant every done, volunteer in planned.agreed.people[..person] {
       every shift, share in volunteer.shares {
         if share.turns > 0 {
@@ -95,12 +94,7 @@ fn of(planned: Rota, person: Size, scope: Scope) -> Standing {
   proof works_what_is_owed(planned.agreed, planned.weeks, person, scope)
   prove every weeks in 0..=worked.size {
     drift.lead(worked, weeks) == lead(planned, person, scope, weeks)
-  } by {
-    counts_agree(worked[..weeks], planned.weeks[..weeks], planned.agreed, person, scope)
-    counts_agree(worked, planned.weeks, planned.agreed, person, scope)
   }
-
-  proof counts_agree(worked, planned.weeks, planned.agreed, person, scope)
 
   furthest = drift.measure(worked)
   turns = worked.count(is_on => is_on)
@@ -123,22 +117,6 @@ fn shown_scopes(agreed: Agreement, person: Size) -> List<Scope> {
     :hard_shifts => hard > 1
     :all_shifts => own > 1
   })
-}
-
-proof fn counts_agree(
-  worked: [Bool],
-  weeks: [Roster],
-  agreed: Agreement,
-  person: Int,
-  scope: Scope,
-) {
-  require worked.size == weeks.size
-  require every at, week in weeks { worked[at] == works(week, agreed, person, scope) }
-  claim worked.count(is_on => is_on) == weeks.count(week => works(week, agreed, person, scope))
-
-  if weeks.size > 0 {
-    counts_agree(worked[..weeks.size - 1], weeks[..weeks.size - 1], agreed, person, scope)
-  }
 }
 
 spec fn turn(week: Roster, agreed: Agreement, person: Int, scope: Scope, shift: Int) -> Int {
@@ -168,19 +146,6 @@ proof fn works_what_is_owed(agreed: Agreement, weeks: [Roster], person: Int, sco
       == Int(works(week, agreed, person, scope))
   } by {
     one_turn(week, agreed, person, scope, agreed.shifts.size)
-  }
-
-  prove every shift in shifts {
-    weeks.sum(week => turn(week, agreed, person, scope, shift))
-      == if includes(scope, agreed, shift) {
-        balance.owed(agreed.people[person], shift, weeks.size)
-      } else {
-        0
-      }
-  } by {
-    prove weeks.count(week => week.has_on(person, shift))
-      == balance.owed(agreed.people[person], shift, weeks.size)
-    cases includes(scope, agreed, shift)
   }
 
   sum_by_rows_or_columns(

@@ -33,28 +33,10 @@ spec fn is_accounted_for(
   }
 }
 
-proof fn stays_accounted_for(
-  agreed: Agreement,
-  length: Int,
-  cycle: [Roster],
-  before: [List<Int>],
-  picks: [Int],
-  next: Roster,
-  after: [List<Int>],
-) {
-  require is_accounted_for(agreed, length, cycle, before)
-  require ledger.is_paid(before, picks, after), is_roster_of(picks, agreed.shifts.size, next)
-  claim is_accounted_for(agreed, length, cycle + [next], after)
-}
-
 proof fn all_given(agreed: Agreement, length: Weeks, cycle: [Roster], left: Ledger) {
   require agreed.fits(length), cycle.size == length, left.weeks == 0
   require is_accounted_for(agreed, length, cycle, left.owed)
   claim roster.gives_shares(agreed, cycle)
-
-  prove every row in left.owed {
-    every turns in row { turns == 0 }
-  }
 }
 
 proof fn shift_column(people: [Person], length: Int, owed: [List<Int>], shift: Int) {

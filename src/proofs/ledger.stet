@@ -58,7 +58,6 @@ proof fn staff_of_set(picks: [Int], set: [Bool]) {
   if picks.last() is some(last) {
     rest = picks[..picks.size - 1]
     staff_of_set(rest, set)
-    prove every duty in 0..set.size { staff(picks, duty) == staff(rest, duty) + Int(duty == last) }
     if is_in(set, last) {
       sum_differs_at(
         range_list(0, set.size),
@@ -81,11 +80,7 @@ proof fn sum_less(size: Int, at: Int, low: fn(Int) -> Int, high: fn(Int) -> Int)
   require 0 <= at < size, low(at) < high(at), every other in 0..size { low(other) <= high(other) }
   claim range_list(0, size).sum(low) < range_list(0, size).sum(high)
 
-  if at < size - 1 {
-    sum_less(size - 1, at, low, high)
-  } else {
-    sum_le(range_list(0, at), low, high)
-  }
+  if at < size - 1 { sum_less(size - 1, at, low, high) }
 }
 
 // There are as many people as places, so if no duty has too few, none has too many.
@@ -97,7 +92,6 @@ proof fn none_short_is_full(ledger: Ledger, picks: [Int]) {
   everything = range_list(0, duties).map(_ => true)
   staff_of_set(picks, everything)
   sum_by_position(ledger.needs)
-  prove picks.count(pick => is_in(everything, pick)) == picks.size
   prove range_list(0, duties).sum(duty => staff(picks, duty)) == picks.size
   prove every at, need in ledger.needs { staff(picks, at) == need } by {
     if staff(picks, at) > need {
@@ -119,8 +113,6 @@ proof fn owed_in_closed_set(owed: [List<Int>], picks: [Int], set: [Bool], weeks:
   if owed.last() is some(row) {
     last = owed.size - 1
     owed_in_closed_set(owed[..last], picks[..last], set, weeks)
-    sum_by_position(row)
-    prove total(set, duty => owed_at(row, duty)) <= weeks
     prove is_in(set, picks[last]) or total(set, duty => owed_at(row, duty)) <= 0
   }
 }

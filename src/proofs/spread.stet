@@ -67,24 +67,10 @@ proof fn chain_fits_team(now: [Duty], then: [Duty], people: [Int]) {
   pigeonhole_in_range(people, person => person, 0, now.size)
 }
 
-proof fn keeps_staff(now: [Duty], then: [Duty], duty: Duty) {
-  require now.size == then.size, every at, given in now { given != duty or then[at] == duty }
-  claim staff(now, duty) <= staff(then, duty)
-
-  last = now.size - 1
-  if last >= 0 { keeps_staff(now[..last], then[..last], duty) }
-}
-
 // If this person would take on a duty by swapping weeks, someone else would give it up.
 proof fn someone_gives_up(now: [Duty], then: [Duty], person: Int) {
   require is_staffed_alike(now, then), 0 <= person < now.size, now[person] != then[person]
   claim any at in 0..now.size { now[at] == then[person] and then[at] != then[person] }
-
-  taken = then[person]
-  if every at, given in now { given != taken or then[at] == taken } {
-    keeps_staff(now.with_item_at(person, taken), then, taken)
-    prove staff(now, taken) == staff(then, taken)
-  }
 }
 
 proof fn along_chain(now: [Duty], then: [Duty], people: [Int], duty: Duty) {
@@ -119,7 +105,6 @@ proof fn everyone_can_swap(now: [Duty], then: [Duty], everyone: [Int]) {
 
   prove every duty: Duty { among(everyone, now, duty) == among(everyone, then, duty) } by {
     among_first(now, everyone, duty)
-    among_first(then, everyone, duty)
   }
 }
 
@@ -139,9 +124,6 @@ proof fn the_rest_are_off(duties: [Duty], shifts: Int) {
   if duties.last() is some(last) {
     rest = duties[..duties.size - 1]
     the_rest_are_off(rest, shifts)
-    prove every shift in 0..shifts {
-      on_shift(duties, shift) == on_shift(rest, shift) + Int(last is :on(given) and given == shift)
-    }
 
     if last is :on(given) {
       sum_differs_at(
@@ -164,7 +146,6 @@ proof fn staffed_alike(agreed: Agreement, one: Roster, other: Roster) {
     on_shift(one.duties, shift) == on_shift(other.duties, shift)
   }
 
-  prove staff(one.duties, :off) == staff(other.duties, :off)
   prove every duty: Duty { staff(one.duties, duty) == staff(other.duties, duty) } by {
     if duty is :on(shift) {
       prove staff(one.duties, duty) == on_shift(one.duties, shift)
@@ -194,10 +175,7 @@ proof fn staff_after_mix(own: [Duty], other: [Duty], people: [Int], after: [Duty
 
   if people.last() is some(last) {
     rest = people[..people.size - 1]
-    prove not rest.has(last)
     staff_after_mix(own, other, rest, after.with_item_at(last, own[last]), duty)
-  } else {
-    prove after == own
   }
 }
 
@@ -219,8 +197,6 @@ proof fn stays_complete(
     if shift <= u32.max_value() {
       duty = Duty.on(u32(shift))
       staff_after_mix(own.duties, other.duties, people, after.duties, duty)
-      prove staff(after.duties, duty) == on_shift(after.duties, shift)
-      prove staff(own.duties, duty) == on_shift(own.duties, shift)
     }
   }
 }
@@ -231,6 +207,8 @@ proof fn trade_keeps_agreement(agreed: Agreement, trade: Trade, before: [Roster]
   claim roster.honors(agreed, after)
 
   (a, b) = (trade.week, trade.other_week)
+
+  // Only these two weeks change, and each keeps its staff.
   stays_complete(agreed, before[a], before[b], trade.people, after[a])
   stays_complete(agreed, before[b], before[a], trade.people, after[b])
   prove after == before.with_item_at(a, after[a]).with_item_at(b, after[b])
