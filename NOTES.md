@@ -17,6 +17,7 @@
 4. No shorter cycle could honor every share.
 5. Shares that can't add up are refused, naming each person or shift at fault, and nobody else.
 6. I never get further ahead or behind than the printout says, and I do get that far.
+7. Shares that add up get a rota, unless their cycle is beyond the arithmetic (see below).
 
 ## Other rules
 - Decimals and percentages are refused, since 0.33 is seldom what was agreed.

@@ -70,25 +70,44 @@ awkward fractions can make it huge: two people over five million weeks took 15 s
 
 ## How sure it is
 
-**Proved,** for any shares once they've been read:
-- No rota that honors the shares is shorter than the one that's planned.
-- Shares are refused only if no rota of up to three billion weeks could honor them, and are said not
-  to add up only if no rota of any length could.
-- The faults that are found are exactly the shifts whose shares miss their need, and the people
-  whose shares come to more than one shift a week.
-- Given the weeks that a person works, they never get further ahead or behind than the measured
-  figures, and they reach both. Picking out those weeks is only tested.
+**Proved,** for any shares once they've been read, and up to the point where they're put into words:
+- In the rota, everyone works exactly their share of each shift, and every week, every shift has
+  exactly the people that it needs. Nobody works twice in a week, because a roster has room for only
+  one duty for each person.
+- No rota that honors the shares is shorter.
+- Shares that add up are never refused, unless they need a cycle of over three billion weeks.
+  Breaking them into weeks can't reach a dead end, and spreading the weeks can't break a rule. The
+  rota is also checked before it's printed, and that check is proved to pass.
+- Shares are said not to add up only if no rota of any length could honor them. The refusal then has
+  one line for each shift whose shares miss its need, and one for each person whose shares come to
+  more than one shift a week. Each line begins with that name, and there are no others.
+- A cycle that's too long is blamed on the first share that makes it so.
+- Every share above 0 has a row of figures. In each row, the turns are what the person's agreed
+  shares come to. Counting their weeks in the rota against those shares, they never get further
+  ahead or behind than the row says, they reach both figures, and they end the cycle level.
 
-**Checked on every run,** before the rota is printed, by a check that's proved to match these rules:
-- Everyone works exactly their share of each shift.
-- Every week, every shift has exactly the people that it needs.
-
-Nobody works twice in a week, because a roster has room for only one duty for each person.
+**Where the proofs stop.** They show that a run which finishes has the right answer, but not that
+every run finishes:
+- Each week is proposed by a flow from the graph library. A wrong proposal is mended, by code that's
+  proved to end and not to panic. That the flow itself ends and doesn't panic is only tested. The
+  rest of breaking the shares into weeks is proved not to panic, short of a table with about a
+  billion cells.
+- Choosing who swaps weeks in the search is proved to end and not to panic. The rest of the search,
+  such as its scoring, is only tested not to, and so are adding up the shares and measuring the
+  figures. Their indexes and arithmetic are checked as they run.
+- A very long cycle can run out of memory.
 
 **Only tested:**
-- Reading the table, and printing the rota and the refusals. test/audit.py, which needs Python,
-  checks the printout against the rules with arithmetic of its own.
-- That shares which add up do get a rota.
+- Reading the table, and printing the rota, the figures and the totals in a refusal. So is which
+  rows of totals a person gets. test/audit.py, which needs Python, checks the printout against the
+  rules with arithmetic of its own.
 - The spread. A search spaces each person's hard shifts evenly and avoids two weeks running, even
   where the cycle starts again. It gives less weight to spacing the other shifts. It may miss the
-  best order, and some shares leave no way to space everyone evenly.
+  best order, and some shares leave no way to space everyone evenly. test/spread.py measures the
+  printout for tables that do have a perfectly even rota, and holds it to these limits:
+
+  | Team | Hard shifts two weeks running | A gap is off the even one by | People with even gaps |
+  |-|-|-|-|
+  | 8 people, 12 weeks | none | nothing | all |
+  | 40 people, 24 weeks | none | at most 2 weeks | at least two thirds |
+  | 200 people, 120 weeks | at most 1 in 100 | at most 4 weeks | no limit |
