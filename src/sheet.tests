@@ -46,6 +46,11 @@ test "a name can't be repeated, missing or unprintable" {
     == "line 2: a cell has a line break or another control character"
 }
 
+test "a zero-width space doesn't make a second person" {
+  expect refusal(",Fri,Sun\nneeds,1,1\nAnn,1\nAnn\u{200b},,1")
+    == "line 4: Ann\u{200b} is listed twice"
+}
+
 test "a refusal doesn't pass a cell's escape codes to the terminal" {
   expect refusal(",Sun\nAnn,\u{1b}[31m")
     == "line 2: a cell has a line break or another control character"
