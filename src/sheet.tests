@@ -51,6 +51,41 @@ test "a zero-width space doesn't make a second person" {
     == "line 4: Ann\u{200b} is listed twice"
 }
 
+// Every character that Unicode says is invisible, apart from those that are refused outright.
+fn invisible_chars() -> List<Char> {
+  var found = List<Char>()
+  for code in 0..=0x10ffff {
+    char = Char.of(u32(code)) else continue
+    if unicode.is_default_ignorable(char) and not char.is_unsafe_to_print() { found.push(char) }
+  }
+
+  found
+}
+
+// All that a user would see of how the table was read.
+fn reading(text: Str) -> Text {
+  agreed = parse(text) catch e { return e.message }
+  shifts = agreed.shifts.map(shift => "{shift.name} {shift.need} {shift.is_hard}")
+  people = agreed.people.map(person => "{person.name} {person.shares}")
+  (shifts + people).join("\n")
+}
+
+test "a character that can't be seen never changes what a table means" {
+  text = each(
+    ",Fri,Sun,\nneeds,1,1\nhard,yes,\n\nAnn,1/2,1/2\nBen,1/2,\nCat,,1/2",
+    ",Fri,Sun\nneeds,1,1\nAnn Li,1\nAnn  Li,,1",
+    ",Fri,Fri\nneeds,1,0\nAnn,1",
+    ",Fri\nneeds,1\n,1",
+  )
+  plain = reading(text)
+
+  // There are far more of them than places in the text, so every place is tried many times.
+  for turn, char in invisible_chars() {
+    at = turn % (text.size + 1)
+    expect reading("{text[..at]}{char}{text[at..]}").replace("{char}", "") == plain
+  }
+}
+
 test "a refusal doesn't pass a cell's escape codes to the terminal" {
   expect refusal(",Sun\nAnn,\u{1b}[31m")
     == "line 2: a cell has a line break or another control character"
