@@ -25,8 +25,10 @@
   a short row leaves off count as blank, and the top left cell is ignored.
 - The `needs` and `hard` rows may come anywhere below the first, so nobody can have those names.
 - A shift may need 0 people, and a person may have no shares.
-- Names that differ only in case or spacing are the same, and a repeated one is refused. So is a
-  cell with a control character in it.
+- Names that differ only in case, or in how much space is between their words, are the same, and a
+  repeated one is refused. "Dan A" and "Dana" are different.
+- A cell with a control character or a mark of text direction in it is refused. Other invisible
+  characters, such as a zero-width space, count for nothing, though a name is printed as typed.
 - A table with badly written cells is refused for the first of them, with its line.
 - A cycle of over 520 weeks gets a note on standard error, and is then worked out as usual.
 - A cycle of over three billion weeks is beyond the arithmetic. It's refused before the shares are

@@ -8,8 +8,8 @@ pub data Unreadable { message: Text }
 // `label` is the first cell. `cells` has the rest, apart from any blank ones at the end.
 data Row { line: Size, label: Text, cells: List<Text> }
 
-fn Row.cell(self, column: Size) -> Str {
-  if column < @cells.size { @cells[column] } else { "" }
+fn Row.cell(self, column: Size) -> Text {
+  if column < @cells.size { as_seen(@cells[column]) } else { "" }
 }
 
 fn Row.problem(self, what: Str) -> Unreadable { Unreadable { message: "line {@line}: {what}" } }
@@ -45,7 +45,7 @@ fn filled_rows(text: Str) -> List<Row> {
   var reader = csv.reader(text, separator), rows = List<Row>()
   while reader.next() {
     cells: List<Text> = reader.row.map(cell => copy unicode.trim(cell))
-    last = cells.find_last_where(cell => not cell.is_empty()) else continue
+    last = cells.find_last_where(cell => not as_seen(cell).is_empty()) else continue
     row = Row { line: reader.line, label: cells[0], cells: cells[1..last + 1] }
     if cells.any(cell => cell.chars.any(char => char.is_unsafe_to_print())) {
       fail row.problem("a cell has a line break or another control character")
@@ -67,11 +67,24 @@ fn parse_header(header: Row) -> List<Shift> {
   header.cells.map(name => Shift { name, need: 0, is_hard: false })
 }
 
-// Returns the name's key. One person in two rows could be put on twice in a week, so names that
-// differ only in case or spacing count as the same.
+// Drops the invisible characters that pasted text can carry, and leaves one space between words.
+// A name is still printed as it was typed, since some scripts need them to shape its letters.
+fn as_seen(cell: Str) -> Text {
+  var visible = ""
+  for char in cell.chars {
+    if not unicode.is_default_ignorable(char) { visible.push_char(char) }
+  }
+
+  unicode.words(visible).join(" ")
+}
+
+// One person in two rows could be put on twice in a week, so names with the same key are the same.
+fn key_of(name: Str) -> Text { unicode.name_key(as_seen(name)) }
+
+// Returns the name's key.
 fn add_name(edit taken: Set<Text>, name: Str, row: Row) -> Text {
-  if name.is_empty() { fail row.problem("a name is missing") }
-  key = unicode.name_key(unicode.words(name).join(" "))
+  key = key_of(name)
+  if key.is_empty() { fail row.problem("a name is missing") }
   if not taken.add(key) { fail row.problem("{name} is listed twice") }
   key
 }
