@@ -16,6 +16,17 @@ test "reads a table as it's typed, or as a spreadsheet saves it" {
   expect parse(text) == agreement_of([1, 2], [[(1, 3), (0, 1)], [(2, 3), (1, 1)]], hard: 1)
 }
 
+test "tabs that line up the columns, and commas in names, aren't taken for the separator" {
+  text = each(
+    "name, \t\tFri\nneeds, \t\t1\nAnn, \t\t1",
+    "name;\tFri\nneeds;\t1\nAnn;\t1",
+    "name\t|\tFri\nneeds\t|\t1\nAnn\t|\t1",
+    "name;Fri\nneeds;1\nEve\nLi, Ann;1/3\nWu, Ben;1/3\nXu, Cat;1/3\nYu, Di",
+    "name\tFri\nneeds\t1\nAnn,\t1",
+  )
+  expect parse(text).shifts == [Shift { name: "Fri", need: 1, is_hard: false }]
+}
+
 test "with no hard row, no shift is hard" {
   expect parse(",S0\nneeds,1\nP0,1") == agreement_of([1], [[(1, 1)]])
 }
