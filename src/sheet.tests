@@ -1,4 +1,5 @@
-import ./samples { agreement_of }
+import random
+import ./samples { Solvable, agreement_of }
 
 fn refusal(text: Str) -> Text {
   _ = parse(text) catch e { return e.message }
@@ -25,6 +26,67 @@ test "tabs that line up the columns, and commas in names, aren't taken for the s
     "name\tFri\nneeds\t1\nAnn,\t1",
   )
   expect parse(text).shifts == [Shift { name: "Fri", need: 1, is_hard: false }]
+}
+
+// One of the ways to write a table. `seed` decides the order of the rows and each cell's padding.
+data Layout { separator: Mark, is_padded: Bool, has_short_rows: Bool, is_crlf: Bool, seed: u64 }
+
+table Mark  | mark: Str {
+  comma     | ","
+  semicolon | ";"
+  bar       | "|"
+  tab       | "\t"
+}
+
+fn Layout.cell(self, cell: Str, edit rng: random.Rng) -> Text {
+  if cell.contains(@separator.mark) { return "\"{cell}\"" }
+  if not @is_padded { return cell }
+  pads = ["", " ", "   ", "\t", " \t", "\t\t"]
+  choices = if @separator == :tab { 3 } else { pads.size }
+  before = pads[rng.below(choices)]
+  "{before}{cell}{pads[rng.below(choices)]}"
+}
+
+fn Layout.write(self, agreed: Agreement) -> Text {
+  var rng = random.new(@seed)
+  var rows: List<(Text, List<Text>)> = agreed.people.map(person => {
+    (person.name, person.shares.map(s => if s.turns == 0 { "" } else { "{s.turns}/{s.weeks}" }))
+  })
+
+  needs: List<Text> = agreed.shifts.map(shift => "{shift.need}")
+  hard: List<Text> = agreed.shifts.map(shift => if shift.is_hard { "yes" } else { "" })
+  rows.insert(rng.below(rows.size + 1), ("Needs", needs))
+  rows.insert(rng.below(rows.size + 1), ("hard", hard))
+  rows.insert(0, ("Last, first", agreed.shifts.map(shift => shift.name)))
+
+  var text = ""
+  for (label, cells) in rows {
+    last = cells.find_last_where(cell => not (@has_short_rows and cell.is_empty())) else -1
+    text += @cell(label, edit rng)
+    for cell in cells[..last + 1] { text += "{@separator.mark}{@cell(cell, edit rng)}" }
+    text += if @is_crlf { "\r\n" } else { "\n" }
+  }
+
+  text
+}
+
+test "an agreement is read back, however its table is laid out" (drawn: Solvable, layout: Layout) {
+  names = ["Ann", "Li, Ann", "Needs, Ben", "Fri; late", "Sat | Sun", "a, b; c | d, e", "Zoë"]
+  var agreed = drawn.agreement(), rng = random.new(drawn.seed)
+  for edit shift in agreed.shifts {
+    shift.name = "{names[rng.below(names.size)]} {shift.name}"
+    shift.is_hard = rng.below(2) == 0
+  }
+
+  for edit person in agreed.people {
+    person.name = "{names[rng.below(names.size)]} {person.name}"
+    for edit share in person.shares {
+      common = share.turns.gcd(share.weeks)
+      share = Share { turns: share.turns / common, weeks: share.weeks / common }
+    }
+  }
+
+  expect parse(layout.write(agreed)) == agreed
 }
 
 test "with no hard row, no shift is hard" {
