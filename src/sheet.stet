@@ -39,9 +39,27 @@ pub fn parse(text: Str) -> Agreement {
   Agreement { shifts, people }
 }
 
+// A tab comes last, since beside one of the others it only lines up the columns.
+const separators: List<csv.Separator> = [',', ';', '|', '\t']
+
+// Names and padding can hold any of the separators, so it's the one between "needs" and a number.
+// A table with no such row will be refused, and the one that finds the most numbers says why best.
+fn separator_of(text: Str) -> csv.Separator {
+  separators.max_by(separator => {
+    labels = text.lines().filter_map(line => label_before_number(line, separator))
+    (labels.any(label => key_of(label) == "needs"), labels.size)
+  }) else panic("there are separators to choose from")
+}
+
+// Returns the line's first cell, if its second is a number or a fraction.
+fn label_before_number(line: Str, separator: csv.Separator) -> Text? {
+  [label, second, ..] = line.replace("\"", "").split(separator).map(as_seen) else return none
+  _ = try second.cut('/').0.trim().parse_digits(10)
+  label
+}
+
 fn filled_rows(text: Str) -> List<Row> {
-  // A tab after a comma only lines up the columns, but the guess could take it for the separator.
-  separator: csv.Separator = if text.contains(",\t") { ',' } else { csv.guess_separator(text) }
+  separator = separator_of(text)
   var reader = csv.reader(text, separator), rows = List<Row>()
   while reader.next() {
     cells: List<Text> = reader.row.map(cell => copy unicode.trim(cell))

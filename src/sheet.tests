@@ -174,6 +174,14 @@ test "a table of the wrong shape is refused" {
   expect refusal(",Sun\n\"Ann,1").contains("line 2")
 }
 
+test "a missing or bad needs row is the reason given, whatever the separator" {
+  gap = each(",", ";", "|", "\t", ",\t", "; \t", "\t|\t")
+  (header, person) = ("Last, first{gap}Sun", "Ann{gap}1/2")
+  expect refusal("{header}\n{person}").starts_with(`there's no "needs" row`)
+  expect refusal("name{gap}Sun\nneeds{gap}one\n{person}")
+    == `line 2: Sun needs "one", which isn't a number of people`
+}
+
 test "a damaged table is read or refused, with no panic" (position: u8, new_byte: u8?) {
   var input = copy ",Sat,\"Sun\"\nneeds,1,1\nhard,yes,no\nAnn,1/2,1/2\nBen,1/2,1/2\n".bytes
   at = Int(position) % input.size
