@@ -28,6 +28,11 @@ test "tabs that line up the columns, and commas in names, aren't taken for the s
   expect parse(text).shifts == [Shift { name: "Fri", need: 1, is_hard: false }]
 }
 
+test "a quoted name can be lined up like any other cell" {
+  agreed = parse("name,       \"Fri, late\"\nneeds,      1\n\"Li, Ann\" , 1")
+  expect agreed.shifts[0].name == "Fri, late" and agreed.people[0].name == "Li, Ann"
+}
+
 // One of the ways to write a table. `seed` decides the order of the rows and each cell's padding.
 data Layout { separator: Mark, is_padded: Bool, has_short_rows: Bool, is_crlf: Bool, seed: u64 }
 
