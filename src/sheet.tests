@@ -34,7 +34,14 @@ test "a quoted name can be lined up like any other cell" {
 }
 
 // One of the ways to write a table. `seed` decides the order of the rows and each cell's padding.
-data Layout { separator: Mark, is_padded: Bool, has_short_rows: Bool, is_crlf: Bool, seed: u64 }
+data Layout {
+  separator: Mark,
+  is_padded: Bool,
+  quotes_all: Bool,
+  has_short_rows: Bool,
+  is_crlf: Bool,
+  seed: u64,
+}
 
 table Mark  | mark: Str {
   comma     | ","
@@ -43,8 +50,9 @@ table Mark  | mark: Str {
   tab       | "\t"
 }
 
-fn Layout.cell(self, cell: Str, edit rng: random.Rng) -> Text {
-  if cell.contains(@separator.mark) { return "\"{cell}\"" }
+fn Layout.cell(self, value: Str, edit rng: random.Rng) -> Text {
+  is_quoted = @quotes_all or value.contains(@separator.mark) or value.has('"')
+  cell: Text = if is_quoted { `"` + value.replace(`"`, `""`) + `"` } else { value }
   if not @is_padded { return cell }
   pads = ["", " ", "   ", "\t", " \t", "\t\t"]
   choices = if @separator == :tab { 3 } else { pads.size }
@@ -76,7 +84,7 @@ fn Layout.write(self, agreed: Agreement) -> Text {
 }
 
 test "an agreement is read back, however its table is laid out" (drawn: Solvable, layout: Layout) {
-  names = ["Ann", "Li, Ann", "Needs, Ben", "Fri; late", "Sat | Sun", "a, b; c | d, e", "Zoë"]
+  names = ["Ann", "Li, Ann", "Needs, Ben", "Fri; late", "Sat | Sun", "a, b; c | d, e", `Zoë "Z"`]
   var agreed = drawn.agreement(), rng = random.new(drawn.seed)
   for edit shift in agreed.shifts {
     shift.name = "{names[rng.below(names.size)]} {shift.name}"
