@@ -22,8 +22,8 @@
 ## Other rules
 - Decimals and percentages are refused, since 0.33 is seldom what was agreed.
 - Cells may be separated by commas, semicolons, tabs or bars, and the `needs` row decides which.
-- Space around a cell is ignored, and so is the top left cell. Blank rows are skipped, and the cells
-  that a short row leaves off count as blank.
+- Space around a cell or its quotes is ignored, and so is the top left cell. Blank rows are skipped,
+  and the cells that a short row leaves off count as blank.
 - The `needs` and `hard` rows may come anywhere below the first, so nobody can have those names.
 - A shift may need 0 people, and a person may have no shares.
 - Names that differ only in case, or in how much space is between their words, are the same, and a

@@ -60,7 +60,8 @@ fn label_before_number(line: Str, separator: csv.Separator) -> Text? {
 
 fn filled_rows(text: Str) -> List<Row> {
   separator = separator_of(text)
-  var reader = csv.reader(text, separator), rows = List<Row>()
+  strict = csv.repair(text, separator, csv.Leniency { trim_around_quotes: true })
+  var reader = csv.reader(strict, separator), rows = List<Row>()
   while reader.next() {
     cells: List<Text> = reader.row.map(cell => copy unicode.trim(cell))
     last = cells.find_last_where(cell => not as_seen(cell).is_empty()) else continue
