@@ -54,7 +54,9 @@ class Spread:
         self.back_to_back = sum(own.count(1) for own in self.gaps)
         self.uneven_people = sum(min(own) != max(own) for own in self.gaps)
         # The most weeks by which a gap differs from that person's even interval.
-        self.slip = max(abs(gap - sum(own) / len(own)) for own in self.gaps for gap in own)
+        self.slip = max(
+            abs(gap - sum(own) / len(own)) for own in self.gaps for gap in (min(own), max(own))
+        )
 
     def __str__(self):
         return (
