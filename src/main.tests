@@ -101,6 +101,13 @@ test "a cycle of over ten years is printed, with a note" with scenarios {
   })
 }
 
+test "a cycle of ten years gets no note" with scenarios {
+  with_tool(() => {
+    run = run_command("", input: ",Sun\nneeds,1\nAnn,1/520\nBen,519/520")
+    expect run.exit_code == 0 and run.stderr == ""
+  })
+}
+
 test "input that can't be read exits with 2" with scenarios {
   with_tool(() => {
     expect run_command("x")

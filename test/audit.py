@@ -62,6 +62,7 @@ def main():
         rng.choice(shares)[rng.randrange(len(needs))] = Fraction(rng.randint(0, 4), 4)
         audit(needs, hard, shares)
 
+    audit([3] * 21, 8, [[Fraction(1, 2)] * 21] * 200)  # every shift and person is at fault
     audit([3] * 21, 8, deal(rng, 200, [3] * 21, 120))  # a large team
     audit([1, 2, 2], 2, deal(rng, 8, [1, 2, 2], 27_720))  # a cycle for every fraction to twelfths
 

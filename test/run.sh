@@ -28,5 +28,11 @@ expect_text err 'Sunday needs 1 person'
 expect_exit 2 "$PROGRAM" missing
 expect_text err 'no such file or folder'
 
+if [ -c /dev/full ]; then
+  printf ',Sunday\nneeds,1\nAnn,1\n' > whole.csv
+  expect_exit 3 sh -c '"$PROGRAM" whole.csv > /dev/full'
+  expect_text err 'the output is incomplete'
+fi
+
 expect_exit 0 "$PROGRAM" --help
 expect_text out usage
