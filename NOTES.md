@@ -9,15 +9,24 @@
   person: all of one person's hard shifts, taken together, should come at even intervals.
 - **Does the spread have to be the best possible?** It's taken as an aim. The rules below always
   come first, and the cycle is never made longer to improve the spread.
+- **Should a cycle that nobody could work be refused?** The spec sets no limit, so anything up to
+  three billion weeks is attempted, though some tens of millions can use up a machine's memory. The
+  alternative is a limit, such as 100 years.
+- **If shares don't add up, and also need over three billion weeks, which is said?** Only the
+  second. It names the share that crosses the limit, which may be a plain 1/2 that comes after the
+  awkward ones. Naming the faults as well would take arithmetic with no limit on its size.
+- **Should a name that looks like the printout's own marks be refused?** It's printed as typed, so
+  a person called "Ann + Ben" looks like two, and a shift called "Sunday*" looks hard.
 
 ## Rules that must always hold
 1. Over one cycle, I work exactly my agreed share of each shift.
 2. Every week, every shift has exactly the people that it needs.
 3. I never work more than once in a week.
 4. No shorter cycle could honor every share.
-5. Shares that can't add up are refused, naming each person or shift at fault, and nobody else.
+5. Shares that can't add up are refused, naming each person or shift at fault, and nobody else,
+   unless their cycle is beyond the arithmetic (see below).
 6. I never get further ahead or behind than the printout says, and I do get that far.
-7. Shares that add up get a rota, unless their cycle is beyond the arithmetic (see below).
+7. Shares that add up get a rota, with the same exception.
 
 ## Other rules
 - Decimals and percentages are refused, since 0.33 is seldom what was agreed.
@@ -27,7 +36,7 @@
 - The `needs` and `hard` rows may come anywhere below the first, so nobody can have those names.
 - A shift may need 0 people, and a person may have no shares.
 - Names that differ only in case, or in how much space is between their words, are the same, and a
-  repeated one is refused. "Dan A" and "Dana" are different.
+  repeated one is refused. "Dan A" and "Dana" are different, and so are O'Neil and O’Neil.
 - A cell with a control character or a mark of text direction in it is refused. Other invisible
   characters, such as a zero-width space, count for nothing, though a name is printed as typed.
 - A table with badly written cells is refused for the first of them, with its line.

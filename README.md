@@ -26,6 +26,7 @@ It's CSV, with a column for each shift and a row for each person.
 - A share is a fraction of the weeks, so 1/3 is one week in three. It can also be 1, 0 or blank. In
   a spreadsheet, format the cells as text first, or 1/3 may become a date.
 - A shift's shares have to add up to its need, and a person's to at most 1.
+- Put a name that has a comma in it in quotes, as in `"Li, Ann"`.
 
 ## The printout
 
@@ -63,7 +64,7 @@ Shares that can't add up are refused:
     rota: Ann's shares add up to 7/6, which is more than one shift a week
 
 It exits with 1 if the table is refused, 2 for a wrong option or a file that can't be read, and 3 if
-the output can't be written.
+the output can't be written. If its reader goes away, as `head` does, it exits quietly with 141.
 
 A rota of 30 people over 60 weeks takes a second or two. The whole cycle is held in memory, and
 awkward fractions can make it huge: two people over five million weeks took 15 s and 800 MB.
@@ -73,7 +74,7 @@ awkward fractions can make it huge: two people over five million weeks took 15 s
 **Proved,** for any shares once they've been read, and up to the point where they're put into words:
 - In the rota, everyone works exactly their share of each shift, and every week, every shift has
   exactly the people that it needs. Nobody works twice in a week, because a roster has room for only
-  one duty for each person.
+  one duty for each row of the table. Spotting one person in two rows is only tested.
 - No rota that honors the shares is shorter.
 - Shares that add up are never refused, unless they need a cycle of over three billion weeks.
   Breaking them into weeks can't reach a dead end, and spreading the weeks can't break a rule. The
@@ -93,14 +94,16 @@ every run finishes:
   rest of breaking the shares into weeks is proved not to panic, short of a table with about a
   billion cells.
 - Choosing who swaps weeks in the search is proved to end and not to panic. The rest of the search,
-  such as its scoring, is only tested not to, and so are adding up the shares and measuring the
-  figures. Their indexes and arithmetic are checked as they run.
+  such as its scoring, is only tested not to, and so are finding the cycle's length, adding up the
+  shares, the last check and measuring the figures. Their indexes and arithmetic are checked as they
+  run.
 - A very long cycle can run out of memory.
 
 **Only tested:**
-- Reading the table, and printing the rota, the figures and the totals in a refusal. So is which
-  rows of totals a person gets. test/audit.py, which needs Python, checks the printout against the
-  rules with arithmetic of its own.
+- Reading the table. A test writes random agreements in random layouts, and reads them back.
+- Printing the rota, the figures, and a refusal's lines and the totals in them. So is which rows of
+  totals a person gets. test/audit.py, which needs Python, checks the printout against the rules
+  with arithmetic of its own.
 - The spread. A search spaces each person's hard shifts evenly and avoids two weeks running, even
   where the cycle starts again. It gives less weight to spacing the other shifts. It may miss the
   best order, and some shares leave no way to space everyone evenly. test/spread.py measures the
@@ -111,3 +114,6 @@ every run finishes:
   | 8 people, 12 weeks | none | nothing | all |
   | 40 people, 24 weeks | none | at most 2 weeks | at least two thirds |
   | 200 people, 120 weeks | at most 1 in 100 | at most 4 weeks | no limit |
+
+  The search has less time for each week of a longer cycle. With 30 people over 840 weeks or more,
+  2 or 3 hard shifts in 100 came two weeks running when none had to. No test limits that.
