@@ -1,14 +1,6 @@
 # Notes
 
 ## Open questions about the spec
-- **What is a share of a shift that needs several people?** It's taken as a share of the weeks:
-  "half of the Sundays" is one Sunday in two, however many others are on. So a shift's shares add
-  up to its need, and not to 1.
-- **Which shifts are hard, and what is "spread out"?** The coordinator marks them, and "hard" and
-  "unpopular" are taken to be the same. Every week has every shift, so they're spread for each
-  person: all of one person's hard shifts, taken together, should come at even intervals.
-- **Does the spread have to be the best possible?** It's taken as an aim. The rules below always
-  come first, and the cycle is never made longer to improve the spread.
 - **Should a cycle that nobody could work be refused?** The spec sets no limit, so anything up to
   three billion weeks is attempted, though some tens of millions can use up a machine's memory. The
   alternative is a limit, such as 100 years.
@@ -29,6 +21,11 @@
 7. Shares that add up get a rota, with the same exception.
 
 ## Other rules
+- A share is a fraction of the weeks: "half of the Sundays" is one Sunday in two, however many
+  others are on. So a shift's shares add up to its need, and not to 1.
+- The coordinator marks the hard shifts, and "hard" and "unpopular" are the same. They're spread for
+  each person: all of one person's hard shifts, taken together, should come at even intervals.
+- The spread is an aim. The rules above always come first, and it never lengthens the cycle.
 - Decimals and percentages are refused, since 0.33 is seldom what was agreed.
 - Cells may be separated by commas, semicolons, tabs or bars, and the `needs` row decides which.
 - Space around a cell or its quotes is ignored, and so is the top left cell. Blank rows are skipped,
