@@ -81,6 +81,19 @@ test "names every shift and person at fault, and prints no rota" with scenarios 
   })
 }
 
+test "names the faults even if the cycle would be billions of weeks" with scenarios {
+  with_tool(() => {
+    expect run_command("", input: ",Fri\nneeds,1\nAnn,1/99999\nBen,1/100000\n") == refused(
+      "rota: Fri needs 1 person, so its shares must add up to 1, not 199999/9999900000\n"
+    )
+
+    table = ",Fri,Sun\nneeds,1,1\nAnn,99998/99999,99999/100000\nBen,1/99999,1/100000\n"
+    expect run_command("", input: table) == refused(
+      "rota: Ann's shares add up to 19999600001/9999900000, which is more than one shift a week\n"
+    )
+  })
+}
+
 test "refuses a bad cell, and a cycle too long to count" with scenarios {
   with_tool(() => {
     expect run_command("", input: ",Sun\nneeds,2\nAnn,2")
