@@ -42,6 +42,11 @@ pub fn plan(agreed: Agreement) -> Rota {
 
   claim if fails cycle.TooLong(refusal) { refusal.is_first_too_many(agreed) }
 
+  // However long the cycle would be, its length never hides a fault.
+  claim every weeks: Int {
+    if weeks > 0 and agreed.fits(weeks) and not balance.adds_up(agreed, weeks) { fails Unbalanced }
+  }
+
   prove every other: List<Roster> {
     if roster.honors(agreed, other) { agreed.fits(other.size) }
   }

@@ -40,16 +40,41 @@ def audit_rota(needs, hard, shares, output):
         assert printed == [str(n) for n in (share, share * len(weeks), max(leads), -min(leads))]
 
 
+def faults(needs, shares):
+    for at, (need, total) in enumerate(zip(needs, map(sum, zip(*shares)))):
+        if total != need:
+            people = "1 person" if need == 1 else f"{need} people"
+            yield f"S{at} needs {people}, so its shares must add up to {need}, not {total}"
+    for at, total in enumerate(map(sum, shares)):
+        if total > 1:
+            yield f"P{at}'s shares add up to {total}, which is more than one shift a week"
+
+
 def audit(needs, hard, shares):
     done = run(needs, hard, shares)
-    faults = [f"S{at}" for at, need in enumerate(needs) if sum(row[at] for row in shares) != need]
-    faults += [f"P{at}" for at, row in enumerate(shares) if sum(row) > 1]
-    assert re.findall(r"[SP]\d+", done.stderr) == faults, done.stderr
-    if faults:
+    reasons = list(faults(needs, shares))
+    if reasons:
+        assert done.stderr == "".join(f"rota: {reason}\n" for reason in reasons), done.stderr
         assert (done.returncode, done.stdout) == (1, "")
     else:
-        assert done.returncode == 0, done.stderr
+        assert done.returncode == 0 and not re.search(r"[SP]\d+", done.stderr), done.stderr
         audit_rota(needs, hard, shares, done.stdout)
+
+
+def awkward(rng, most_weeks):
+    weeks = rng.randint(1, most_weeks)
+    return Fraction(rng.randint(0, weeks), weeks)
+
+
+def split_seats(rng, people, needs, most_weeks):
+    """Has two people split each seat awkwardly. The shifts add up, but a person may not."""
+    shares = [[Fraction(0)] * len(needs) for _ in range(people)]
+    for shift, need in enumerate(needs):
+        crew = rng.sample(shares, 2 * need)
+        for one, other in zip(crew[:need], crew[need:]):
+            one[shift] = awkward(rng, most_weeks)
+            other[shift] = 1 - one[shift]
+    return shares
 
 
 def main():
@@ -62,6 +87,14 @@ def main():
         rng.choice(shares)[rng.randrange(len(needs))] = Fraction(rng.randint(0, 4), 4)
         audit(needs, hard, shares)
 
+    for most_weeks in [1_000, 100_000, 3_000_000_000] * 30:
+        needs = [rng.randint(1, 3) for _ in range(rng.randint(1, 4))]
+        shares = split_seats(rng, rng.randint(6, 12), needs, most_weeks)
+        rng.choice(shares)[rng.randrange(len(needs))] = awkward(rng, most_weeks)
+        audit(needs, 0, shares)
+
+    # Each total has hundreds of digits or more.
+    audit([3] * 21, 8, [[awkward(rng, 3_000_000_000) for _ in range(21)] for _ in range(200)])
     audit([3] * 21, 8, [[Fraction(1, 2)] * 21] * 200)  # every shift and person is at fault
     audit([3] * 21, 8, deal(rng, 200, [3] * 21, 120))  # a large team
     audit([1, 2, 2], 2, deal(rng, 8, [1, 2, 2], 27_720))  # a cycle for every fraction to twelfths
