@@ -4,9 +4,6 @@
 - **Should a cycle that nobody could work be refused?** The spec sets no limit, so anything up to
   three billion weeks is attempted, though some tens of millions can use up a machine's memory. The
   alternative is a limit, such as 100 years.
-- **If shares don't add up, and also need over three billion weeks, which is said?** Only the
-  second. It names the share that crosses the limit, which may be a plain 1/2 that comes after the
-  awkward ones. Naming the faults as well would take arithmetic with no limit on its size.
 - **Should a name that looks like the printout's own marks be refused?** It's printed as typed, so
   a person called "Ann + Ben" looks like two, and a shift called "Sunday*" looks hard.
 
@@ -16,9 +13,9 @@
 3. I never work more than once in a week.
 4. No shorter cycle could honor every share.
 5. Shares that can't add up are refused, naming each person or shift at fault, and nobody else,
-   unless their cycle is beyond the arithmetic (see below).
+   however long their cycle would be.
 6. I never get further ahead or behind than the printout says, and I do get that far.
-7. Shares that add up get a rota, with the same exception.
+7. Shares that add up get a rota, unless their cycle is beyond the arithmetic (see below).
 
 ## Other rules
 - A share is a fraction of the weeks: "half of the Sundays" is one Sunday in two, however many
@@ -38,8 +35,8 @@
   characters, such as a zero-width space, count for nothing, though a name is printed as typed.
 - A table with badly written cells is refused for the first of them, with its line.
 - A cycle of over 520 weeks gets a note on standard error, and is then worked out as usual.
-- A cycle of over three billion weeks is beyond the arithmetic. It's refused before the shares are
-  added up, naming the share that takes it past that.
+- A cycle of over three billion weeks is beyond the arithmetic. If the shares add up, it's refused,
+  naming the share that takes it past that.
 - The same table always gives the same rota.
 - Being ahead or behind is measured from the start of week 1. A person gets a row for their hard
   shifts together, or all their shifts together, only if that covers more than one shift.

@@ -79,9 +79,10 @@ awkward fractions can make it huge: two people over five million weeks took 15 s
 - Shares that add up are never refused, unless they need a cycle of over three billion weeks.
   Breaking them into weeks can't reach a dead end, and spreading the weeks can't break a rule. The
   rota is also checked before it's printed, and that check is proved to pass.
-- Shares are said not to add up only if no rota of any length could honor them. The refusal then has
-  one line for each shift whose shares miss its need, and one for each person whose shares come to
-  more than one shift a week. Each line begins with that name, and there are no others.
+- Shares that don't add up are refused for that, however long their cycle would be, and it's only
+  said if no rota of any length could honor them. The refusal has one line for each shift whose
+  shares miss its need, and one for each person whose shares come to more than one shift a week.
+  Each line begins with that name, and there are no others.
 - A cycle that's too long is blamed on the first share that makes it so.
 - Every share above 0 has a row of figures. In each row, the turns are what the person's agreed
   shares come to. Counting their weeks in the rota against those shares, they never get further

@@ -1,5 +1,6 @@
-// Whether the shares add up. Counting turns over a cycle that fits them keeps the sums exact.
-import ./agreement { Agreement, Person, Weeks }
+// Whether the shares add up. The claims count turns over a cycle that fits them, of any length.
+import ./agreement { Agreement, Person }
+import ./total { Total }
 
 pub data Faults {
   shifts: List<Int>,  // those whose shares come to more or less than their need
@@ -45,30 +46,71 @@ spec fn is_rising(positions: [Int]) -> Bool {
   every at in 1..positions.size { positions[at - 1] < positions[at] }
 }
 
-pub fn turns_of_shift(agreed: Agreement, shift: Int, length: Weeks) -> Int {
+pub fn total_of_shift(agreed: Agreement, shift: Int) -> Total {
   require 0 <= shift < agreed.shifts.size
-  claim result == owed_on_shift(agreed, shift, length)
+  claim every length: Int {
+    if length > 0 and agreed.fits(length) {
+      result.comes_to(owed_on_shift(agreed, shift, length), length)
+    }
+  }
 
-  agreed.people.sum(person => person.shares[shift].turns_in(length))
+  total.of(agreed.people.map(person => person.shares[shift]))
 }
 
-pub fn turns_of_person(person: Person, length: Weeks) -> Int {
-  claim result == owed_by_person(person, length)
+fn misses_need(agreed: Agreement, shift: Int) -> Bool {
+  require 0 <= shift < agreed.shifts.size
+  claim every length: Int {
+    if length > 0 and agreed.fits(length) {
+      result == (owed_on_shift(agreed, shift, length) != agreed.shifts[shift].need * length)
+    }
+  }
 
-  person.shares.sum(share => share.turns_in(length))
+  total_of_shift(agreed, shift).compare(agreed.shifts[shift].need) != 0
 }
 
-pub fn faults(agreed: Agreement, length: Weeks) -> Faults {
-  claim result.is_empty() == adds_up(agreed, length)
-  claim result.are_exactly_those_of(agreed, length)
+fn is_overbooked(person: Person) -> Bool {
+  claim every length: Int {
+    if length > 0 and every share in person.shares { share.fits(length) } {
+      result == (owed_by_person(person, length) > length)
+    }
+  }
+
+  total.of(person.shares).compare(1) > 0
+}
+
+// The faults are the same in any cycle that fits every share, so no rounding can hide or add one.
+pub fn faults(agreed: Agreement) -> Faults {
+  claim every length: Int {
+    if length > 0 and agreed.fits(length) {
+      result.is_empty() == adds_up(agreed, length) and result.are_exactly_those_of(agreed, length)
+    }
+  }
 
   var shifts = List<Int>(), people = List<Int>()
-  for at, shift in agreed.shifts {
-    if turns_of_shift(agreed, at, length) != i128(shift.need) * length { shifts.push(at) }
+  for at in 0..agreed.shifts.size {
+    invariant is_rising(shifts) and every found in shifts { 0 <= found < at }
+    invariant every length: Int {
+      if length > 0 and agreed.fits(length) {
+        every done, shift in agreed.shifts[..at] {
+          shifts.has(done) == (owed_on_shift(agreed, done, length) != shift.need * length)
+        }
+      }
+    }
+
+    if misses_need(agreed, at) { shifts.push(at) }
   }
 
   for at, person in agreed.people {
-    if turns_of_person(person, length) > length { people.push(at) }
+    invariant is_rising(people) and every found in people { 0 <= found < at }
+    invariant every length: Int {
+      if length > 0 and agreed.fits(length) {
+        every done, earlier in agreed.people[..at] {
+          people.has(done) == (owed_by_person(earlier, length) > length)
+        }
+      }
+    }
+
+    if is_overbooked(person) { people.push(at) }
   }
 
   Faults { shifts, people }

@@ -1,11 +1,11 @@
 // What any cycle that honors an agreement shows about its shares. None of it is run.
-import ./agreement { Agreement, Weeks }
+import ./agreement { Agreement }
 import ./balance
 import ./roster { Roster, honors }
 
 // Counts the cycle's turns in two ways: week by week, and share by share.
-pub proof fn shares_add_up(agreed: Agreement, cycle: [Roster], length: Weeks) {
-  require honors(agreed, cycle), agreed.fits(length)
+pub proof fn shares_add_up(agreed: Agreement, cycle: [Roster], length: Int) {
+  require honors(agreed, cycle), length > 0, agreed.fits(length)
   claim balance.adds_up(agreed, length)
 
   prove every at, shift in agreed.shifts {
@@ -31,8 +31,8 @@ proof fn worked_is_sum(cycle: [Roster], person: Int, shift: Int) {
   claim worked(cycle, person, shift) == cycle.sum(week => turn(week, person, shift))
 }
 
-proof fn in_proportion(agreed: Agreement, cycle: [Roster], length: Weeks, person: Int, shift: Int) {
-  require honors(agreed, cycle), agreed.fits(length)
+proof fn in_proportion(agreed: Agreement, cycle: [Roster], length: Int, person: Int, shift: Int) {
+  require honors(agreed, cycle), length > 0, agreed.fits(length)
   require 0 <= person < agreed.people.size, 0 <= shift < agreed.shifts.size
   claim length * worked(cycle, person, shift)
     == cycle.size * agreed.people[person].shares[shift].owed_in(length)
@@ -62,8 +62,8 @@ proof fn one_turn_at_most(week: Roster, person: Int, shifts: Int) {
   if shifts > 0 { one_turn_at_most(week, person, shifts - 1) }
 }
 
-proof fn shift_adds_up(agreed: Agreement, cycle: [Roster], length: Weeks, shift: Int) {
-  require honors(agreed, cycle), agreed.fits(length), 0 <= shift < agreed.shifts.size
+proof fn shift_adds_up(agreed: Agreement, cycle: [Roster], length: Int, shift: Int) {
+  require honors(agreed, cycle), length > 0, agreed.fits(length), 0 <= shift < agreed.shifts.size
   claim balance.owed_on_shift(agreed, shift, length) == agreed.shifts[shift].need * length
 
   people = range_list(0, agreed.people.size)
@@ -93,8 +93,8 @@ proof fn shift_adds_up(agreed: Agreement, cycle: [Roster], length: Weeks, shift:
   )
 }
 
-proof fn person_adds_up(agreed: Agreement, cycle: [Roster], length: Weeks, person: Int) {
-  require honors(agreed, cycle), agreed.fits(length), 0 <= person < agreed.people.size
+proof fn person_adds_up(agreed: Agreement, cycle: [Roster], length: Int, person: Int) {
+  require honors(agreed, cycle), length > 0, agreed.fits(length), 0 <= person < agreed.people.size
   claim balance.owed_by_person(agreed.people[person], length) <= length
 
   shifts = range_list(0, agreed.shifts.size)

@@ -34,7 +34,7 @@ data Refused { reasons: List<Text> }
 // A few awkward fractions can need millions of weeks, so this is said before the work starts.
 fn warn_if_long(agreed: Agreement) {
   length = cycle.shortest(agreed) catch cycle.TooLong(_) { return }  // That's refused instead.
-  if length > long_cycle_weeks and balance.faults(agreed, length).is_empty() {
+  if length > long_cycle_weeks and balance.faults(agreed).is_empty() {
     advice = "simpler fractions would give a shorter one"
     io.print_error("rota: note: these shares need a cycle of {length.with_noun("week")}; {advice}")
   }
@@ -46,7 +46,7 @@ fn rota_for(table: Str) -> Text {
   planned = rota.plan(agreed) catch e {
     reasons: List<Text> = match e {
       cycle.TooLong(refusal) => [report.of_too_long(agreed, refusal)]
-      rota.Unbalanced(refusal) => report.of_faults(agreed, refusal)
+      rota.Unbalanced(refusal) => report.of_faults(agreed, refusal.faults)
     }
 
     fail Refused { reasons }

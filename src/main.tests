@@ -94,13 +94,25 @@ test "names the faults even if the cycle would be billions of weeks" with scenar
   })
 }
 
+test "a share that's too fine to read is refused before anything is added up" with scenarios {
+  with_tool(() => {
+    problem = `Ben's share of Fri, "1/4000000000", needs a cycle of more than 3,000,000,000 weeks`
+    expect run_command("", input: ",Fri\nneeds,1\nAnn,1/2\nBen,1/4000000000")
+      == refused("rota: line 4: {problem}\n")
+  })
+}
+
 test "refuses a bad cell, and a cycle too long to count" with scenarios {
   with_tool(() => {
     expect run_command("", input: ",Sun\nneeds,2\nAnn,2")
       == refused("rota: line 3: Ann's share of Sun, \"2\", is more than every week\n")
-    expect run_command("", input: ",Sun\nneeds,1\nAnn,1/99999\nBen,1/100000") == refused(
-      "rota: Ben's share of Sun takes the cycle past 3,000,000,000 weeks: use simpler fractions\n"
+    expect run_command(
+      "",
+      input: ",Sun\nneeds,2\nAnn,1/99999\nBen,1/100000\nCat,99998/99999\nDev,99999/100000",
     )
+      == refused(
+        "rota: Ben's share of Sun takes the cycle past 3,000,000,000 weeks: use simpler fractions\n"
+      )
   })
 }
 

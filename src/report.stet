@@ -5,8 +5,9 @@ import ./balance
 import ./cycle
 import ./drift { Scope }
 import ./roster { Roster }
-import ./rota { Rota, Unbalanced }
+import ./rota { Rota }
 import ./standing
+import ./total
 
 const drift_heading = """
     How far ahead of or behind their share each person ever gets, in shifts,
@@ -73,27 +74,26 @@ fn scope_title(scope: Scope, shifts: [Shift]) -> Text {
 }
 
 // Returns a line for each shift and each person at fault.
-pub fn of_faults(agreed: Agreement, refusal: Unbalanced) -> List<Text> {
-  spec shifts = refusal.faults.shifts
-  claim result.size == shifts.size + refusal.faults.people.size
+pub fn of_faults(agreed: Agreement, faults: balance.Faults) -> List<Text> {
+  spec shifts = faults.shifts
+  claim result.size == shifts.size + faults.people.size
   claim every at, shift in shifts { result[at].starts_with("{agreed.shifts[shift].name} needs ") }
-  claim every at, person in refusal.faults.people {
+  claim every at, person in faults.people {
     result[shifts.size + at].starts_with("{agreed.people[person].name}'s shares ")
   }
 
-  length = refusal.length
   var lines = List<Text>()
-  for at in refusal.faults.shifts {
+  for at in faults.shifts {
     shift = agreed.shifts[at]
-    total = fraction(balance.turns_of_shift(agreed, at, length), length)
+    sum = balance.total_of_shift(agreed, at)
     need = shift.need.with_noun("person", "people")
-    lines.push("{shift.name} needs {need}, so its shares must add up to {shift.need}, not {total}")
+    lines.push("{shift.name} needs {need}, so its shares must add up to {shift.need}, not {sum}")
   }
 
-  for at in refusal.faults.people {
+  for at in faults.people {
     person = agreed.people[at]
-    total = fraction(balance.turns_of_person(person, length), length)
-    lines.push("{person.name}'s shares add up to {total}, which is more than one shift a week")
+    sum = total.of(person.shares)
+    lines.push("{person.name}'s shares add up to {sum}, which is more than one shift a week")
   }
 
   lines

@@ -1,5 +1,5 @@
 // Turns an agreement into a rota, or says why there can't be one.
-import ./agreement { Agreement, Weeks, max_weeks }
+import ./agreement { Agreement, max_weeks }
 import ./balance
 import ./counting
 import ./cycle
@@ -11,8 +11,7 @@ pub type Rota { pub readonly agreed: Agreement, pub readonly weeks: List<Roster>
   claim roster.honors(@agreed, @weeks)
   claim @weeks.size <= max_weeks
 
-// `length` is the cycle over which the faults' turns were counted.
-pub data Unbalanced { faults: balance.Faults, length: Weeks }
+pub data Unbalanced { faults: balance.Faults }
 
 pub fn plan(agreed: Agreement) -> Rota {
   claim if succeeds { result.agreed == agreed }
@@ -33,11 +32,11 @@ pub fn plan(agreed: Agreement) -> Rota {
     }
   }
 
-  // The faults are counted over a cycle that fits every share, so no rounding can hide or add one.
+  // The faults are those of any cycle that fits every share, so no rounding can hide or add one.
   claim if fails Unbalanced(refusal) {
-    agreed.fits(refusal.length)
-      and not refusal.faults.is_empty()
-      and refusal.faults.are_exactly_those_of(agreed, refusal.length)
+    not refusal.faults.is_empty() and every weeks: Int {
+      if weeks > 0 and agreed.fits(weeks) { refusal.faults.are_exactly_those_of(agreed, weeks) }
+    }
   }
 
   claim if fails cycle.TooLong(refusal) { refusal.is_first_too_many(agreed) }
@@ -48,19 +47,17 @@ pub fn plan(agreed: Agreement) -> Rota {
   }
 
   prove every other: List<Roster> {
-    if roster.honors(agreed, other) { agreed.fits(other.size) }
+    if roster.honors(agreed, other) {
+      agreed.fits(other.size) and balance.adds_up(agreed, other.size)
+    }
+  } by {
+    counting.shares_add_up(agreed, other, other.size)
   }
+
+  faults = balance.faults(agreed)
+  if not faults.is_empty() { fail Unbalanced { faults } }
 
   length = cycle.shortest(agreed)
-  faults = balance.faults(agreed, length)
-  prove every other: List<Roster> {
-    if roster.honors(agreed, other) { balance.adds_up(agreed, length) }
-  } by {
-    counting.shares_add_up(agreed, other, length)
-  }
-
-  if not faults.is_empty() { fail Unbalanced { faults, length } }
-
   weeks = spread.arrange(agreed, decompose.into_rosters(agreed, length))
 
   // So the check can't fail. It's cheap, and stays as a second line of defense.

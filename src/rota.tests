@@ -5,7 +5,9 @@ test "two halves take turns" {
 }
 
 test "shares that don't add up get no rota" {
-  expect plan(agreement_of([1], [[(1, 2)], [(1, 3)]])) fails Unbalanced { length: 6, .. }
+  expect plan(agreement_of([1], [[(1, 2)], [(1, 3)]])) fails Unbalanced {
+    faults: balance.Faults { shifts: [0], people: [] },
+  }
 }
 
 test "a refusal carries every shift and person at fault" {
@@ -16,7 +18,6 @@ test "a refusal carries every shift and person at fault" {
   ]
   expect plan(agreement_of([1, 1, 1], rows)) fails Unbalanced {
     faults: balance.Faults { shifts: [0, 2], people: [0, 2] },
-    length: 6,
   }
 }
 
