@@ -116,6 +116,19 @@ test "refuses a bad cell, and a cycle too long to count" with scenarios {
   })
 }
 
+test "a cycle of over 100,000 weeks is refused, with no note" with scenarios {
+  with_tool(() => {
+    too_long = "takes the cycle past 100,000 weeks: use simpler fractions"
+    expect run_command("", input: ",Fri\nneeds,1\nAnn,1/100001\nBen,100000/100001\n")
+      == refused("rota: Ann's share of Fri {too_long}\n")
+    expect run_command("", input: ",Fri\nneeds,1\nAnn,1/3000000000\nBen,2999999999/3000000000\n")
+      == refused("rota: Ann's share of Fri {too_long}\n")
+
+    table = ",Fri,Sun\nneeds,1,1\nAnn,1/400,\nBen,399/400,\nCat,,1/251\nDev,,250/251\n"
+    expect run_command("", input: table) == refused("rota: Cat's share of Sun {too_long}\n")
+  })
+}
+
 test "a cycle of over ten years is printed, with a note" with scenarios {
   with_tool(() => {
     run = run_command("", input: ",Sun\nneeds,1\nAnn,1/521\nBen,520/521")
