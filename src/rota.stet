@@ -21,6 +21,10 @@ pub fn plan(agreed: Agreement) -> Rota {
     succeeds
   }
 
+  // No work is even started on a cycle that's too long.
+  claim if succeeds { result.weeks.size <= 100_000 }
+  claim before decompose.into_rosters(_, weeks) { weeks <= 100_000 }
+
   // Nobody could draw up a shorter rota, or any rota at all for shares that are said not to add up.
   claim every other: List<Roster> {
     if roster.honors(agreed, other) {

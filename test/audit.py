@@ -50,9 +50,20 @@ def faults(needs, shares):
             yield f"P{at}'s shares add up to {total}, which is more than one shift a week"
 
 
+def too_long(shares):
+    length = 1
+    for person, row in enumerate(shares):
+        for shift, share in enumerate(row):
+            length = math.lcm(length, share.denominator)
+            if length > 100_000:
+                whose = f"P{person}'s share of S{shift}"
+                return [f"{whose} takes the cycle past 100,000 weeks: use simpler fractions"]
+    return []
+
+
 def audit(needs, hard, shares):
     done = run(needs, hard, shares)
-    reasons = list(faults(needs, shares))
+    reasons = list(faults(needs, shares)) or too_long(shares)
     if reasons:
         assert done.stderr == "".join(f"rota: {reason}\n" for reason in reasons), done.stderr
         assert (done.returncode, done.stdout) == (1, "")
@@ -92,6 +103,17 @@ def main():
         shares = split_seats(rng, rng.randint(6, 12), needs, most_weeks)
         rng.choice(shares)[rng.randrange(len(needs))] = awkward(rng, most_weeks)
         audit(needs, 0, shares)
+
+    refused_for_length = 0
+    for most_weeks in [200, 1_000, 100_000, 3_000_000_000] * 30:
+        needs = [rng.randint(1, 3) for _ in range(rng.randint(3, 4))]
+        shares = split_seats(rng, 40, needs, most_weeks)
+        audit(needs, 0, shares)
+        refused_for_length += bool(too_long(shares)) and not any(faults(needs, shares))
+    assert refused_for_length >= 30
+
+    for weeks in [100_000, 100_001]:
+        audit([1], 1, [[Fraction(1, weeks)], [Fraction(weeks - 1, weeks)]])
 
     # Each total has hundreds of digits or more.
     audit([3] * 21, 8, [[awkward(rng, 3_000_000_000) for _ in range(21)] for _ in range(200)])

@@ -22,7 +22,8 @@ def run(needs, hard, shares):
     rows = [["name"] + [f"S{at}" for at in range(len(needs))], ["needs"] + needs]
     rows += [["hard"] + ["yes"] * hard] + [[f"P{at}"] + row for at, row in enumerate(shares)]
     table = "\n".join(",".join(map(str, row)) for row in rows)
-    return subprocess.run([os.environ["PROGRAM"]], input=table, text=True, capture_output=True)
+    command = [os.environ["PROGRAM"]]
+    return subprocess.run(command, input=table, text=True, capture_output=True, timeout=120)
 
 
 def cells(table):
