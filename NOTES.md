@@ -1,9 +1,6 @@
 # Notes
 
 ## Open questions about the spec
-- **Should a cycle that nobody could work be refused?** The spec sets no limit, so anything up to
-  three billion weeks is attempted, though some tens of millions can use up a machine's memory. The
-  alternative is a limit, such as 100 years.
 - **Should a name that looks like the printout's own marks be refused?** It's printed as typed, so
   a person called "Ann + Ben" looks like two, and a shift called "Sunday*" looks hard.
 
@@ -15,7 +12,8 @@
 5. Shares that can't add up are refused, naming each person or shift at fault, and nobody else,
    however long their cycle would be.
 6. I never get further ahead or behind than the printout says, and I do get that far.
-7. Shares that add up get a rota, unless their cycle is beyond the arithmetic (see below).
+7. In a well-written table, shares that add up get a rota if their shortest cycle is at most 100,000
+   weeks, and are refused at once if it's longer.
 
 ## Other rules
 - A share is a fraction of the weeks: "half of the Sundays" is one Sunday in two, however many
@@ -34,9 +32,11 @@
 - A cell with a control character or a mark of text direction in it is refused. Other invisible
   characters, such as a zero-width space, count for nothing, though a name is printed as typed.
 - A table with badly written cells is refused for the first of them, with its line.
-- A cycle of over 520 weeks gets a note on standard error, and is then worked out as usual.
-- A cycle of over three billion weeks is beyond the arithmetic. If the shares add up, it's refused,
-  naming the share that takes it past that.
+- A share that by itself needs over three billion weeks, such as 1/4000000000, is a badly written
+  cell. Such cells are refused first, then shares that don't add up, and then a cycle that's too long.
+- A cycle that's too long is blamed on the first share that takes it past the limit, reading the
+  table row by row. That may be a plain 1/2 that comes after the awkward ones.
+- A rota of over 520 weeks gets a note on standard error before the work starts. A refusal gets none.
 - The same table always gives the same rota.
 - Being ahead or behind is measured from the start of week 1. A person gets a row for their hard
   shifts together, or all their shifts together, only if that covers more than one shift.

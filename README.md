@@ -63,11 +63,17 @@ Shares that can't add up are refused:
     rota: Sun needs 1 person, so its shares must add up to 1, not 5/6
     rota: Ann's shares add up to 7/6, which is more than one shift a week
 
+So are shares that add up but need a cycle of over 100,000 weeks, which fractions down to twelfths
+never do:
+
+    $ printf ',Fri\nneeds,1\nAnn,1/100001\nBen,100000/100001\n' | tmp/main
+    rota: Ann's share of Fri takes the cycle past 100,000 weeks: use simpler fractions
+
 It exits with 1 if the table is refused, 2 for a wrong option or a file that can't be read, and 3 if
 the output can't be written. If its reader goes away, as `head` does, it exits quietly with 141.
 
 A rota of 30 people over 60 weeks takes a second or two. The whole cycle is held in memory, and
-awkward fractions can make it huge: two people over five million weeks took 15 s and 800 MB.
+over the full 100,000 weeks, 8 people took 4 s and 50 MB, and 30 people took 40 s and 270 MB.
 
 ## How sure it is
 
@@ -76,9 +82,10 @@ awkward fractions can make it huge: two people over five million weeks took 15 s
   exactly the people that it needs. Nobody works twice in a week, because a roster has room for only
   one duty for each row of the table. Spotting one person in two rows is only tested.
 - No rota that honors the shares is shorter.
-- Shares that add up are never refused, unless they need a cycle of over three billion weeks.
-  Breaking them into weeks can't reach a dead end, and spreading the weeks can't break a rule. The
-  rota is also checked before it's printed, and that check is proved to pass.
+- Shares that add up are refused only if they need a cycle of over 100,000 weeks. Those always are,
+  before any week is worked out.
+- Breaking the shares into weeks can't reach a dead end, and spreading the weeks can't break a rule.
+  The rota is also checked before it's printed, and that check is proved to pass.
 - Shares that don't add up are refused for that, however long their cycle would be, and it's only
   said if no rota of any length could honor them. The refusal has one line for each shift whose
   shares miss its need, and one for each person whose shares come to more than one shift a week.
@@ -98,7 +105,7 @@ every run finishes:
   such as its scoring, is only tested not to, and so are finding the cycle's length, adding up the
   shares, the last check and measuring the figures. Their indexes and arithmetic are checked as they
   run.
-- A very long cycle can run out of memory.
+- A very large team over a long cycle can run out of memory.
 
 **Only tested:**
 - Reading the table. A test writes random agreements in random layouts, and reads them back.

@@ -1,8 +1,13 @@
 // The length of the cycle.
-import ./agreement { Agreement, Share, Weeks, max_weeks }
+import ./agreement { Agreement, Share }
 import ./divisibility
 
-// The share that takes the cycle past `max_weeks`.
+// A longer cycle is refused. Fractions down to twelfths need at most 27,720 weeks.
+pub const max_length = 100_000
+
+pub type Length = Int where 1 <= it <= max_length
+
+// The share that takes the cycle past `max_length`.
 pub data TooLong { person: Size, shift: Size }
 
 // Whether a cycle of this length fits every share that comes before the given one in the table.
@@ -18,24 +23,24 @@ pub spec fn fits_before(agreed: Agreement, person: Int, shift: Int, length: Int)
 pub spec fn TooLong.is_first_too_many(self, agreed: Agreement) -> Bool {
   @person < agreed.people.size
     and @shift < agreed.shifts.size
-    and any length in 1..=max_weeks { fits_before(agreed, @person, @shift, length) }
-    and every length in 1..=max_weeks { not fits_before(agreed, @person, @shift + 1, length) }
+    and any length in 1..=max_length { fits_before(agreed, @person, @shift, length) }
+    and every length in 1..=max_length { not fits_before(agreed, @person, @shift + 1, length) }
 }
 
 // Returns the fewest weeks in which every share comes to a whole number of turns.
-pub fn shortest(agreed: Agreement) -> Weeks {
+pub fn shortest(agreed: Agreement) -> Length {
   claim if succeeds { agreed.fits(result) }
   claim if succeeds {
     every shorter in 1..result { not agreed.fits(shorter) }
   }
 
   claim if fails {
-    every weeks in 1..=max_weeks { not agreed.fits(weeks) }
+    every weeks in 1..=max_length { not agreed.fits(weeks) }
   }
 
   claim if fails refusal { refusal.is_first_too_many(agreed) }
 
-  var length: Weeks = 1
+  var length: Length = 1
   for person, volunteer in agreed.people {
     invariant every n: Int {
       if n > 0 {
@@ -55,7 +60,7 @@ pub fn shortest(agreed: Agreement) -> Weeks {
       }
 
       prove fits_before(agreed, person, shift, length)
-      length = Weeks.of(stretched(length, share)) else fail TooLong { person, shift }
+      length = Length.of(stretched(length, share)) else fail TooLong { person, shift }
     }
   }
 
@@ -63,7 +68,7 @@ pub fn shortest(agreed: Agreement) -> Weeks {
 }
 
 // Returns the least multiple of `length` that the share fits.
-fn stretched(length: Weeks, share: Share) -> Int {
+fn stretched(length: Length, share: Share) -> Int {
   claim result >= 1
   claim every n: Int {
     if n > 0 { (n % result == 0) == (n % length == 0 and share.fits(n)) }

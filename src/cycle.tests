@@ -1,3 +1,4 @@
+import ./agreement { max_weeks }
 import ./samples { agreement_of }
 
 test "thirds and halves take six weeks" {
@@ -8,13 +9,20 @@ test "a fraction counts in its lowest terms" {
   expect shortest(agreement_of([1], [[(50, 100)], [(0, 7)], [(9, 9)]])) == 2
 }
 
-test "a cycle too long to count names the share that makes it so" {
-  expect shortest(agreement_of([1], [[(max_weeks - 1, max_weeks)], [(max_weeks, max_weeks)]]))
-    == max_weeks
-  expect shortest(agreement_of([1], [[(1, max_weeks)], [(1, 7)]])) fails TooLong {
+test "a cycle that's too long names the first share that makes it so" {
+  expect shortest(agreement_of([1], [[(99_999, 100_000)], [(max_weeks, max_weeks)]])) == 100_000
+  expect shortest(agreement_of([1], [[(1, 100_000)], [(1, 7)], [(1, max_weeks)]])) fails TooLong {
     person: 1,
     shift: 0,
   }
+
+  expect shortest(
+    agreement_of([1, 1], [[(1, 100_000), (max_weeks - 1, max_weeks)]])
+  ) fails TooLong { person: 0, shift: 1 }
+}
+
+test "fractions down to twelfths are never too long" {
+  expect shortest(agreement_of([1], List.filled_by(12, at => [(1, at + 1)]))) == 27_720
 }
 
 test "matches trying each length in turn" (drawn: List<(u8, u8)>) {

@@ -31,7 +31,7 @@ Options is cli.Cli { file as "FILE" }
 // The table can't be made into a rota. There's a line for each reason.
 data Refused { reasons: List<Text> }
 
-// A few awkward fractions can need millions of weeks, so this is said before the work starts.
+// A few awkward fractions can need thousands of weeks, so this is said before the work starts.
 fn warn_if_long(agreed: Agreement) {
   length = cycle.shortest(agreed) catch cycle.TooLong(_) { return }  // That's refused instead.
   if length > long_cycle_weeks and balance.faults(agreed).is_empty() {

@@ -102,17 +102,14 @@ test "a share that's too fine to read is refused before anything is added up" wi
   })
 }
 
-test "refuses a bad cell, and a cycle too long to count" with scenarios {
+test "refuses a bad cell, and a cycle of billions of weeks" with scenarios {
   with_tool(() => {
     expect run_command("", input: ",Sun\nneeds,2\nAnn,2")
       == refused("rota: line 3: Ann's share of Sun, \"2\", is more than every week\n")
-    expect run_command(
-      "",
-      input: ",Sun\nneeds,2\nAnn,1/99999\nBen,1/100000\nCat,99998/99999\nDev,99999/100000",
+    table = ",Sun\nneeds,2\nAnn,1/99999\nBen,1/100000\nCat,99998/99999\nDev,99999/100000"
+    expect run_command("", input: table) == refused(
+      "rota: Ben's share of Sun takes the cycle past 100,000 weeks: use simpler fractions\n"
     )
-      == refused(
-        "rota: Ben's share of Sun takes the cycle past 3,000,000,000 weeks: use simpler fractions\n"
-      )
   })
 }
 

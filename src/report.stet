@@ -1,6 +1,6 @@
 // Puts a rota, or the reasons that there isn't one, into words.
 import unicode
-import ./agreement { Agreement, Shift, Weeks, max_weeks }
+import ./agreement { Agreement, Shift, Weeks }
 import ./balance
 import ./cycle
 import ./drift { Scope }
@@ -101,7 +101,7 @@ pub fn of_faults(agreed: Agreement, faults: balance.Faults) -> List<Text> {
 
 pub fn of_too_long(agreed: Agreement, refusal: cycle.TooLong) -> Text {
   whose = "{agreed.people[refusal.person].name}'s share of {agreed.shifts[refusal.shift].name}"
-  "{whose} takes the cycle past {max_weeks.with_commas()} weeks: use simpler fractions"
+  "{whose} takes the cycle past {cycle.max_length.with_commas()} weeks: use simpler fractions"
 }
 
 // Writes a fraction in its lowest terms.

@@ -16,7 +16,7 @@ pub data Unbalanced { faults: balance.Faults }
 pub fn plan(agreed: Agreement) -> Rota {
   claim if succeeds { result.agreed == agreed }
 
-  // Shares that add up are never refused, unless their cycle is too long to count.
+  // Shares that add up are never refused, unless their cycle is too long.
   claim if cycle.shortest(agreed) returns shortest and balance.adds_up(agreed, shortest) {
     succeeds
   }
@@ -28,7 +28,7 @@ pub fn plan(agreed: Agreement) -> Rota {
   // Nobody could draw up a shorter rota, or any rota at all for shares that are said not to add up.
   claim every other: List<Roster> {
     if roster.honors(agreed, other) {
-      if other.size <= max_weeks {
+      if other.size <= 100_000 {
         succeeds and result.weeks.size <= other.size
       } else {
         fails cycle.TooLong or succeeds
