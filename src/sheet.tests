@@ -137,6 +137,10 @@ test "a zero-width space doesn't make a second person" {
     == "line 4: Ann\u{200b} is listed twice"
 }
 
+test "a phone's apostrophe doesn't make a second person" {
+  expect refusal(",Fri,Sun\nneeds,1,1\nO'Neil,1,\nO’Neil,,1\n") == "line 4: O’Neil is listed twice"
+}
+
 // Every character that Unicode says is invisible, apart from those that are refused outright.
 fn invisible_chars() -> List<Char> {
   var found = List<Char>()
