@@ -141,6 +141,28 @@ test "a phone's apostrophe doesn't make a second person" {
   expect refusal(",Fri,Sun\nneeds,1,1\nO'Neil,1,\nO’Neil,,1\n") == "line 4: O’Neil is listed twice"
 }
 
+const apostrophes: List<Text> = ["'", "\u{2018}", "\u{2019}", "\u{2bc}"]
+const dashes: List<Text> = ["-", "\u{2010}", "\u{2011}", "\u{2012}", "\u{2013}", "\u{2014}"]
+
+test "two spellings are one name just if they differ in the kind of apostrophe or dash" {
+  others: List<Text> = ["", " ", "`", "\u{2bb}", "\u{201a}", "\u{2015}", "\u{2212}"]
+  marks = apostrophes + dashes + others
+  for one in marks {
+    for other in marks {
+      (first, second) = ("O{one}Neil{one}Li", "O{other}NEIL{one}Li")
+      people = ",Fri\nneeds,0\n{first}\n{second}"
+      shifts = ",{first},{second}\nneeds,0,0"
+      if one == other or [apostrophes, dashes].any(kind => kind.has(one) and kind.has(other)) {
+        expect refusal(people) == "line 4: {second} is listed twice"
+        expect refusal(shifts) == "line 1: {second} is listed twice"
+      } else {
+        expect parse(people).people.map(person => person.name) == [first, second]
+        expect parse(shifts).shifts.map(shift => shift.name) == [first, second]
+      }
+    }
+  }
+}
+
 // Every character that Unicode says is invisible, apart from those that are refused outright.
 fn invisible_chars() -> List<Char> {
   var found = List<Char>()
