@@ -28,7 +28,9 @@
 - The `needs` and `hard` rows may come anywhere below the first, so nobody can have those names.
 - A shift may need 0 people, and a person may have no shares.
 - Names that differ only in case, or in how much space is between their words, are the same, and a
-  repeated one is refused. "Dan A" and "Dana" are different, and so are O'Neil and O’Neil.
+  repeated one is refused. "Dan A" and "Dana" are different.
+- In comparing names, of people or of shifts, the apostrophes U+0027, U+2018, U+2019 and U+02BC are
+  one character, and so are the dashes U+002D and U+2010 to U+2014.
 - A cell with a control character or a mark of text direction in it is refused. Other invisible
   characters, such as a zero-width space, count for nothing, though a name is printed as typed.
 - A table with badly written cells is refused for the first of them, with its line.

@@ -27,6 +27,9 @@ It's CSV, with a column for each shift and a row for each person.
   a spreadsheet, format the cells as text first, or 1/3 may become a date.
 - A shift's shares have to add up to its need, and a person's to at most 1.
 - Put a name that has a comma in it in quotes, as in `"Li, Ann"`.
+- A person or a shift can only be listed once. Case, extra space and the kind of apostrophe or dash
+  make no difference, so O'Neil and O’Neil are one person. Other spellings, such as ONeil, count as
+  different people, who could be put on in the same week. Names are printed as typed.
 
 ## The printout
 

@@ -98,7 +98,22 @@ fn as_seen(cell: Str) -> Text {
 }
 
 // One person in two rows could be put on twice in a week, so names with the same key are the same.
-fn key_of(name: Str) -> Text { unicode.name_key(as_seen(name)) }
+fn key_of(name: Str) -> Text {
+  // The marks are made plain last, since folding the case can produce one: ŉ becomes ʼn.
+  folded = unicode.name_key(as_seen(name))
+  var key = ""
+  for char in folded.chars { key.push_char(plain_mark(char)) }
+  key
+}
+
+// Phones and word processors put these in place of the apostrophe or the hyphen that was typed.
+fn plain_mark(char: Char) -> Char {
+  match char {
+    '\u{2018}' | '\u{2019}' | '\u{2bc}' => '\''
+    '\u{2010}'..='\u{2014}' => '-'
+    else => char
+  }
+}
 
 // Returns the name's key.
 fn add_name(edit taken: Set<Text>, name: Str, row: Row) -> Text {

@@ -141,6 +141,8 @@ test "a phone's apostrophe doesn't make a second person" {
   expect refusal(",Fri,Sun\nneeds,1,1\nO'Neil,1,\nO’Neil,,1\n") == "line 4: O’Neil is listed twice"
 }
 
+expect key_of("\u{149} Sondag") == key_of("'n Sondag")
+
 const apostrophes: List<Text> = ["'", "\u{2018}", "\u{2019}", "\u{2bc}"]
 const dashes: List<Text> = ["-", "\u{2010}", "\u{2011}", "\u{2012}", "\u{2013}", "\u{2014}"]
 
