@@ -113,6 +113,42 @@ test "refuses a bad cell, and a cycle of billions of weeks" with scenarios {
   })
 }
 
+test "a name that looks like one of the printout's marks is refused" with scenarios {
+  with_tool(() => {
+    expect run_command("", input: ",Fri,Sunday*\nneeds,1,1\nAnn,1,\nBen,,1\n")
+      == refused("rota: line 1: \"Sunday*\" can't end in *: the \"hard\" row marks hard shifts\n")
+    expect run_command("", input: ",(all shifts)\nneeds,1\nAnn,1\n")
+      == refused("rota: line 1: \"(all shifts)\" would look like one of the printout's totals\n")
+    expect run_command("", input: ",Fri,Sun\nneeds,1,1\nAnn + Ben,1,\nCat,,1\n") == refused(
+      "rota: line 3: \"Ann + Ben\" would look like two people, since the rota joins names with +\n"
+    )
+    expect run_command("", input: ",Fri\nneeds,1\n-,1\n")
+      == refused("rota: line 3: \"-\" would look like a shift with nobody on it\n")
+  })
+}
+
+test "other names with marks in them are printed as typed" with scenarios {
+  with_tool(() => {
+    table = ",5* desk,Sun\nneeds,1,2\nhard,no,yes\nAnn & Ben,,1\nJo+,1,\nO’Neil,,1\n"
+    stdout = """
+        The shortest cycle is 1 week. Hard shifts are marked *.
+
+        Week  5* desk  Sun*
+           1  Jo+      Ann & Ben + O’Neil
+
+        How far ahead of or behind their share each person ever gets, in shifts,
+        counting from week 1 to the end of any week:
+
+        Person     Shift    Share  Turns  Ahead  Behind
+        Ann & Ben  Sun*         1      1      0       0
+        Jo+        5* desk      1      1      0       0
+        O’Neil     Sun*         1      1      0       0
+
+        """
+    expect run_command("", input: table) == CommandResult { stdout }
+  })
+}
+
 test "a cycle of over 100,000 weeks is refused, with no note" with scenarios {
   with_tool(() => {
     too_long = "takes the cycle past 100,000 weeks: use simpler fractions"
