@@ -1,8 +1,7 @@
 # Notes
 
 ## Open questions about the spec
-- **Should a name that looks like the printout's own marks be refused?** It's printed as typed, so
-  a person called "Ann + Ben" looks like two, and a shift called "Sunday*" looks hard.
+None.
 
 ## Rules that must always hold
 1. Over one cycle, I work exactly my agreed share of each shift.
@@ -33,6 +32,8 @@
   one character, and so are the dashes U+002D and U+2010 to U+2014.
 - A cell with a control character or a mark of text direction in it is refused. Other invisible
   characters, such as a zero-width space, count for nothing, though a name is printed as typed.
+- A name that could pass for one of the printout's marks is a badly written cell. README.md lists
+  them. It's judged as names are compared, so case, space and invisible characters don't hide one.
 - A table with badly written cells is refused for the first of them, with its line.
 - A share that by itself needs over three billion weeks, such as 1/4000000000, is a badly written
   cell. Such cells are refused first, then shares that don't add up, and then a cycle that's too long.

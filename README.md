@@ -30,6 +30,9 @@ It's CSV, with a column for each shift and a row for each person.
 - A person or a shift can only be listed once. Case, extra space and the kind of apostrophe or dash
   make no difference, so O'Neil and O’Neil are one person. Other spellings, such as ONeil, count as
   different people, who could be put on in the same week. Names are printed as typed.
+- A name can't look like one of the printout's marks. A shift can't end in `*`, or be called
+  `(hard shifts)` or `(all shifts)`. A person can't be called just a dash, or have `+` as a word by
+  itself. `Ann & Ben`, `Jo+` and a shift `5* desk` are fine.
 
 ## The printout
 
@@ -111,7 +114,8 @@ every run finishes:
 - A very large team over a long cycle can run out of memory.
 
 **Only tested:**
-- Reading the table. A test writes random agreements in random layouts, and reads them back.
+- Reading the table, which includes refusing names that are repeated or look like the printout's
+  marks. A test writes random agreements in random layouts, and reads them back.
 - Printing the rota, the figures, and a refusal's lines and the totals in them. So is which rows of
   totals a person gets. test/audit.py, which needs Python, checks the printout against the rules
   with arithmetic of its own.

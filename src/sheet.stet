@@ -20,6 +20,7 @@ pub fn parse(text: Str) -> Agreement {
   var shifts = parse_header(header), people = List<Person>(), labels = Set<Text>()
   for row in rows[1..] {
     key = add_name(edit labels, row.label, row)
+    if why_not_a_person(key) is some(why) { fail row.problem("\"{row.label}\" {why}") }
     if row.cells.size > shifts.size { fail row.problem("there are more cells than shifts") }
     match key {
       "needs" => for column, edit shift in shifts {
@@ -82,7 +83,11 @@ fn parse_header(header: Row) -> List<Shift> {
   }
 
   var names = Set<Text>()
-  for name in header.cells { _ = add_name(edit names, name, header) }
+  for name in header.cells {
+    key = add_name(edit names, name, header)
+    if why_not_a_shift(key) is some(why) { fail header.problem("\"{name}\" {why}") }
+  }
+
   header.cells.map(name => Shift { name, need: 0, is_hard: false })
 }
 
@@ -121,6 +126,25 @@ fn add_name(edit taken: Set<Text>, name: Str, row: Row) -> Text {
   if key.is_empty() { fail row.problem("a name is missing") }
   if not taken.add(key) { fail row.problem("{name} is listed twice") }
   key
+}
+
+// These two keep a name from passing for one of the printout's own marks.
+fn why_not_a_shift(key: Str) -> Text? {
+  if key.ends_with("*") { return `can't end in *: the "hard" row marks hard shifts` }
+  if key is "(hard shifts)" | "(all shifts)" {
+    return "would look like one of the printout's totals"
+  }
+
+  none
+}
+
+fn why_not_a_person(key: Str) -> Text? {
+  if key == "-" { return "would look like a shift with nobody on it" }
+  if key.words().has("+") {
+    return "would look like two people, since the rota joins names with +"
+  }
+
+  none
 }
 
 fn parse_need(row: Row, column: Size, shift: Str) -> Size {

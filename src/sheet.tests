@@ -200,6 +200,38 @@ test "a character that can't be seen never changes what a table means" {
   }
 }
 
+test "a plus is refused as a word at either end of a person's name, or as all of it" {
+  name = each("+", "+ Ann", "Ann +")
+  expect refusal(",Fri\nneeds,1\n{name},1").starts_with("line 3: \"{name}\" would look like two")
+}
+
+test "a name is only refused where it could be misread" {
+  for name in ["5* desk", "*Sun", "hard shifts", "(all shifts) 2", "-", "Sat + Sun"] {
+    expect parse("*,{name}\nneeds,0").shifts[0].name == name
+  }
+
+  for name in [
+    "Jo+",
+    "+1",
+    "A+B",
+    "A\u{200b}+ B",
+    "A ++ B",
+    "--",
+    "A - B",
+    "Ann*",
+    "(all shifts)",
+  ] {
+    expect parse("-,Fri\nneeds,0\n{name}").people[0].name == name
+  }
+}
+
+test "a misleading name takes its turn among the badly written cells" {
+  expect refusal(",Sun*,Fri,Fri").starts_with(`line 1: "Sun*" can't end in *`)
+  expect refusal(",Fri,Fri,Sun*") == "line 1: Fri is listed twice"
+  expect refusal(",Fri\n-,half,1").starts_with(`line 2: "-" would look like`)
+  expect refusal(",Fri\nAnn,half\n-,1").starts_with("line 2: Ann's share of Fri")
+}
+
 test "a refusal doesn't pass a cell's escape codes to the terminal" {
   expect refusal(",Sun\nAnn,\u{1b}[31m")
     == "line 2: a cell has a line break or another control character"
