@@ -89,6 +89,8 @@ pub fn faults(agreed: Agreement) -> Faults {
   var shifts = List<Int>(), people = List<Int>()
   for at in 0..agreed.shifts.size {
     invariant is_rising(shifts) and every found in shifts { 0 <= found < at }
+
+    // Of the shifts so far, just those that miss their need are listed.
     invariant every length: Int {
       if length > 0 and agreed.fits(length) {
         every done, shift in agreed.shifts[..at] {
@@ -101,6 +103,7 @@ pub fn faults(agreed: Agreement) -> Faults {
   }
 
   for at, person in agreed.people {
+    // The same holds of the people.
     invariant is_rising(people) and every found in people { 0 <= found < at }
     invariant every length: Int {
       if length > 0 and agreed.fits(length) {

@@ -38,7 +38,11 @@ pub fn into_rosters(agreed: Agreement, length: Weeks) -> List<Roster> {
   var left = copy whole, cycle = List<Roster>()
   for week in 0..length {
     invariant cycle.size == week and left.weeks == length - week
+
+    // The weeks so far are complete,
     invariant every done in cycle { done.is_complete(agreed) }
+
+    // and each agreed turn is either in one of them or still in the ledger.
     invariant is_accounted_for(agreed, length, cycle, left.owed)
 
     picks = left.take_week(furthest_behind(whole, left))

@@ -64,12 +64,10 @@ proof fn adds_turns(before: Total, share: Share, after: Total, turns: Int, lengt
   require after.is_sum(before, share), share.fits(length), before.comes_to(turns, length)
   claim after.comes_to(turns + share.owed_in(length), length)
 
-  (top, bottom) = (before.top.value(), before.bottom.value())
-  owed = share.owed_in(length)
-  prove owed * share.weeks == length * share.turns
-  prove (top * share.weeks + bottom * share.turns) * length == bottom * share.weeks * (turns + owed)
-  prove bottom * share.weeks * (after.top.value() * length)
-    == bottom * share.weeks * (after.bottom.value() * (turns + owed))
+  // This is the claim, with both sides multiplied by the sum's bottom before anything cancels.
+  scale = before.bottom.value() * share.weeks
+  prove scale * (after.top.value() * length)
+    == scale * (after.bottom.value() * (turns + share.owed_in(length)))
 }
 
 // Returns -1, 0 or 1 if the total is less than, equal to or more than the whole number.

@@ -142,9 +142,6 @@ proof fn staffed_alike(agreed: Agreement, one: Roster, other: Roster) {
 
   the_rest_are_off(one.duties, agreed.shifts.size)
   the_rest_are_off(other.duties, agreed.shifts.size)
-  prove every shift in 0..agreed.shifts.size {
-    on_shift(one.duties, shift) == on_shift(other.duties, shift)
-  }
 
   prove every duty: Duty { staff(one.duties, duty) == staff(other.duties, duty) } by {
     if duty is :on(shift) {
