@@ -34,12 +34,13 @@ None.
   characters, such as a zero-width space, count for nothing, though a name is printed as typed.
 - A name that could pass for one of the printout's marks is a badly written cell. README.md lists
   them. It's judged as names are compared, so case, space and invisible characters don't hide one.
-- A table with badly written cells is refused for the first of them, with its line.
+- A table with badly written cells is refused for the first of them, with its line. Broken quotes
+  and control characters are looked for before the rest.
 - A share that by itself needs over three billion weeks, such as 1/4000000000, is a badly written
-  cell. Such cells are refused first, then shares that don't add up, and then a cycle that's too long.
+  cell. Such cells are refused first, then shares that don't add up, then a cycle that's too long.
 - A cycle that's too long is blamed on the first share that takes it past the limit, reading the
   table row by row. That may be a plain 1/2 that comes after the awkward ones.
-- A rota of over 520 weeks gets a note on standard error before the work starts. A refusal gets none.
+- A rota of over 520 weeks gets a note on standard error before the work starts. A refusal doesn't.
 - The same table always gives the same rota.
 - Being ahead or behind is measured from the start of week 1. A person gets a row for their hard
   shifts together, or all their shifts together, only if that covers more than one shift.

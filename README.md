@@ -80,6 +80,8 @@ the output can't be written. If its reader goes away, as `head` does, it exits q
 
 A rota of 30 people over 60 weeks takes a second or two. The whole cycle is held in memory, and
 over the full 100,000 weeks, 8 people took 4 s and 50 MB, and 30 people took 40 s and 270 MB.
+A refusal takes no noticeable time, unless thousands of people have different fractions in the
+billions: adding up 10,000 of those took half a second, and 30,000 took 4 s.
 
 ## How sure it is
 
@@ -117,8 +119,8 @@ every run finishes:
 - Reading the table, which includes refusing names that are repeated or look like the printout's
   marks. A test writes random agreements in random layouts, and reads them back.
 - Printing the rota, the figures, and a refusal's lines and the totals in them. So is which rows of
-  totals a person gets. test/audit.py, which needs Python, checks the printout against the rules
-  with arithmetic of its own.
+  totals a person gets, and when a long cycle gets a note. test/audit.py, which needs Python, checks
+  the printout against the rules with arithmetic of its own.
 - The spread. A search spaces each person's hard shifts evenly and avoids two weeks running, even
   where the cycle starts again. It gives less weight to spacing the other shifts. It may miss the
   best order, and some shares leave no way to space everyone evenly. test/spread.py measures the
