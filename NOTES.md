@@ -4,7 +4,7 @@
 None.
 
 ## Rules that must always hold
-1. Over one cycle, I work exactly my agreed share of each shift.
+1. Over one cycle, I work exactly my agreed share of each shift. A calendar may end with turns owed.
 2. Every week, every shift has exactly the people that it needs.
 3. I never work more than once in a week.
 4. No shorter cycle could honor every share.
@@ -13,6 +13,10 @@ None.
 6. I never get further ahead or behind than the printout says, and I do get that far.
 7. In a well-written table, shares that add up get a rota if their shortest cycle is at most 100,000
    weeks, and are refused at once if it's longer.
+8. In a calendar, every shift is filled, and I never work while I'm away, twice in a week, or on a
+   shift that I have no share of.
+9. A week of a calendar is refused only if no such roster exists.
+10. Time away never changes an earlier week, and with nobody away the calendar is the cycle.
 
 ## Other rules
 - A share is a fraction of the weeks: "half of the Sundays" is one Sunday in two, however many
@@ -40,7 +44,19 @@ None.
   cell. Such cells are refused first, then shares that don't add up, then a cycle that's too long.
 - A cycle that's too long is blamed on the first share that takes it past the limit, reading the
   table row by row. That may be a plain 1/2 that comes after the awkward ones.
-- A rota of over 520 weeks gets a note on standard error before the work starts. A refusal doesn't.
-- The same table always gives the same rota.
+- A cycle of over 520 weeks gets a note on standard error before the work starts, even for a short
+  calendar. A refusal doesn't, whether it's of the table, the away file or a week.
+- The same table always gives the same rota, and with the same dates and time away, the same
+  calendar. That settles any tie that the four rules of cover leave.
 - Being ahead or behind is measured from the start of week 1. A person gets a row for their hard
   shifts together, or all their shifts together, only if that covers more than one shift.
+- A calendar runs past 9999-12-31 if any day of its last week does.
+- Bad options, and then files that can't be read or aren't UTF-8, are reported before any refusal.
+- An away file is refused for its first bad row, even if a later one has broken quotes or a control
+  character, and for the first bad cell in that row. A row outside the calendar is checked too.
+- Days are written as 2027-01-04, and in no other way. Blank cells at the end of a row don't count,
+  so a blank last day means one day away. An empty away file means that nobody is away.
+- In choosing cover, week 1 has no previous week. The cycle's next week counts even if it's past the
+  calendar's end, or the stand-in will be away for it.
+- Someone who hands a shift over is free to be paid back on a later shift of the same week.
+- In a row for several shifts together, the extra is the sum of the extras of those shifts.
