@@ -1,13 +1,21 @@
 import ./samples { agreement_of, cycle_of }
 
 test "a third of the weeks, taken first, second or last" {
-  expect measure([true, false, false]) == Drift { ahead: 2, behind: 0 }
-  expect measure([false, true, false]) == Drift { ahead: 1, behind: 1 }
-  expect measure([false, false, true]) == Drift { ahead: 0, behind: 2 }
+  third = Share { turns: 1, weeks: 3 }
+  expect measure([true, false, false], third) == Drift { ahead: 2, behind: 0 }
+  expect measure([false, true, false], third) == Drift { ahead: 1, behind: 1 }
+  expect measure([false, false, true], third) == Drift { ahead: 0, behind: 2 }
 }
 
 test "someone who always or never works doesn't drift" {
-  expect measure(List.filled(4, each(true, false))) == Drift { ahead: 0, behind: 0 }
+  worked = List.filled(4, each(true, false))
+  expect measure(worked, share_of(worked)) == Drift { ahead: 0, behind: 0 }
+}
+
+test "weeks that aren't a whole cycle are measured against the share, and needn't end level" {
+  third = Share { turns: 1, weeks: 3 }
+  expect measure([true, true], third) == Drift { ahead: 4, behind: 0 }
+  expect measure([false, false, false, false, true], third) == Drift { ahead: 0, behind: 4 }
 }
 
 test "a person's scopes are their own shifts, then the totals" {

@@ -16,7 +16,7 @@ table weights(scope: Scope) -> Weights {
 pub type Pace { pub readonly scope: Scope, worked: List<Bool>, leads: List<Int>, lead_sum: Int }
 
 pub fn Pace.new(scope: Scope, take worked: List<Bool>) -> Pace {
-  leads = drift.leads(worked)
+  leads = drift.leads(worked, drift.share_of(worked))
   Pace { scope, worked, lead_sum: leads.sum(), leads }
 }
 

@@ -51,11 +51,11 @@ fn staff(agreed: Agreement, week: Roster, shift: Int) -> Text {
 fn drift_table(planned: Rota) -> Text {
   var rows: List<List<Text>> = [["Person", "Shift", "Share", "Turns", "Ahead", "Behind"]]
   length = planned.weeks.size
-  for row in standing.all(planned) {
+  for row in standing.all(planned, planned.weeks) {
     rows.push([
       planned.agreed.people[row.person].name,
       scope_title(row.scope, planned.agreed.shifts),
-      fraction(row.turns, length),
+      fraction(row.share.turns, length),
       "{row.turns}",
       fraction(row.ahead, length),
       fraction(row.behind, length),

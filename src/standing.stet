@@ -1,13 +1,13 @@
 // The figures that are printed for each person: their turns, and how far from their share they get.
-import ./agreement { Agreement }
+import ./agreement { Agreement, Share }
 import ./balance
 import ./drift { Scope }
 import ./roster { Roster }
 import ./rota { Rota }
 
-// `turns` is for a whole cycle. `ahead` and `behind` count in parts of a shift, where a shift has
-// as many parts as the cycle has weeks.
-pub data Standing { person: Size, scope: Scope, turns: Int, ahead: Int, behind: Int }
+// `turns` is for the weeks that were measured. `ahead` and `behind` count in parts of a shift,
+// where a shift has as many parts as the cycle has weeks.
+pub data Standing { person: Size, scope: Scope, share: Share, turns: Int, ahead: Int, behind: Int }
 
 spec fn includes(scope: Scope, agreed: Agreement, shift: Int) -> Bool {
   0 <= shift < agreed.shifts.size and match scope {
@@ -34,31 +34,34 @@ spec fn works(week: Roster, agreed: Agreement, person: Int, scope: Scope) -> Boo
   week.duties.get(person) is some(:on(shift)) and includes(scope, agreed, shift)
 }
 
-// The turns that the rota gives the person in its first `weeks` weeks, less their agreed share of
-// that many weeks.
-spec fn lead(planned: Rota, person: Int, scope: Scope, weeks: Int) -> Int {
-  require 0 <= person < planned.agreed.people.size, 0 <= weeks <= planned.weeks.size
+// The turns that the person works in these weeks, less their agreed share of that many weeks.
+spec fn lead(planned: Rota, person: Int, scope: Scope, weeks: [Roster]) -> Int {
+  require 0 <= person < planned.agreed.people.size
 
   length = planned.weeks.size
-  planned.weeks[..weeks].count(week => works(week, planned.agreed, person, scope)) * length
-    - owed(planned.agreed, person, scope, length) * weeks
+  weeks.count(week => works(week, planned.agreed, person, scope)) * length
+    - owed(planned.agreed, person, scope, length) * weeks.size
 }
 
-// The lead is 0 when the cycle ends, so the figures also hold each time that it comes round again.
-pub spec fn Standing.is_true_of(self, planned: Rota) -> Bool {
+// The lead is 0 when the cycle ends, so its figures also hold each time that it comes round again.
+pub spec fn Standing.is_true_of(self, planned: Rota, weeks: [Roster]) -> Bool {
   length = planned.weeks.size
   @person < planned.agreed.people.size
     and planned.agreed.fits(length)  // So no share is rounded.
-    and @turns == owed(planned.agreed, @person, @scope, length)
-    and every weeks in 0..=length { -@behind <= lead(planned, @person, @scope, weeks) <= @ahead }
-    and any weeks in 0..=length { lead(planned, @person, @scope, weeks) == @ahead }
-    and any weeks in 0..=length { lead(planned, @person, @scope, weeks) == -@behind }
-    and lead(planned, @person, @scope, length) == 0
+    and @share.weeks == length
+    and @share.turns == owed(planned.agreed, @person, @scope, length)
+    and @turns == weeks.count(week => works(week, planned.agreed, @person, @scope))
+    and every end in 0..=weeks.size {
+      -@behind <= lead(planned, @person, @scope, weeks[..end]) <= @ahead
+    }
+    and any end in 0..=weeks.size { lead(planned, @person, @scope, weeks[..end]) == @ahead }
+    and any end in 0..=weeks.size { lead(planned, @person, @scope, weeks[..end]) == -@behind }
+    and lead(planned, @person, @scope, planned.weeks) == 0
 }
 
-// Returns the rows of the printed table.
-pub fn all(planned: Rota) -> List<Standing> {
-  claim every row in result { row.is_true_of(planned) }
+// Returns the rows of the printed table, measured over the given weeks.
+pub fn all(planned: Rota, weeks: [Roster]) -> List<Standing> {
+  claim every row in result { row.is_true_of(planned, weeks) }
   claim every person, volunteer in planned.agreed.people {
     every shift, share in volunteer.shares {
       if share.turns > 0 {
@@ -77,28 +80,35 @@ pub fn all(planned: Rota) -> List<Standing> {
       }
     }
 
-    rows += shown_scopes(planned.agreed, person).map(scope => of(planned, person, scope))
+    rows += shown_scopes(planned.agreed, person).map(scope => of(planned, weeks, person, scope))
   }
 
   rows
 }
 
-fn of(planned: Rota, person: Size, scope: Scope) -> Standing {
+fn of(planned: Rota, weeks: [Roster], person: Size, scope: Scope) -> Standing {
   require person < planned.agreed.people.size
   claim result.person == person and result.scope == scope
-  claim result.is_true_of(planned)
+  claim result.is_true_of(planned, weeks)
 
   prove planned.agreed.fits(planned.weeks.size)
-  worked = scope.worked(person, planned.weeks, planned.agreed.shifts)
-  prove every at, week in planned.weeks { worked[at] == works(week, planned.agreed, person, scope) }
-  proof works_what_is_owed(planned.agreed, planned.weeks, person, scope)
-  prove every weeks in 0..=worked.size {
-    drift.lead(worked, weeks) == lead(planned, person, scope, weeks)
+  in_cycle = scope.worked(person, planned.weeks, planned.agreed.shifts)
+  prove every at, week in planned.weeks {
+    in_cycle[at] == works(week, planned.agreed, person, scope)
   }
 
-  furthest = drift.measure(worked)
+  proof works_what_is_owed(planned.agreed, planned.weeks, person, scope)
+  share = drift.share_of(in_cycle)
+
+  worked = scope.worked(person, weeks, planned.agreed.shifts)
+  prove every at, week in weeks { worked[at] == works(week, planned.agreed, person, scope) }
+  prove every end in 0..=worked.size {
+    drift.lead(worked, share, end) == lead(planned, person, scope, weeks[..end])
+  }
+
+  furthest = drift.measure(worked, share)
   turns = worked.count(is_on => is_on)
-  Standing { person, scope, turns, ahead: furthest.ahead, behind: furthest.behind }
+  Standing { person, scope, share, turns, ahead: furthest.ahead, behind: furthest.behind }
 }
 
 // Leaves out a total that would only repeat the row of one shift. Everyone gets at least one row.
