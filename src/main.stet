@@ -1,9 +1,12 @@
-// rota [FILE]
+// rota [FILE] [--from DATE --weeks N]
 import cli
 import io
+import time { Date }
 import ./agreement { Agreement }
 import ./balance
+import ./calendar
 import ./cycle
+import ./period { Period }
 import ./report
 import ./rota
 import ./sheet
@@ -24,9 +27,26 @@ const long_cycle_weeks = 520  // about ten years
 // A share of 1/3 is one week in three, so a shift's shares add up to its need.
 data Options {
   file: cli.FileOrDash?,  // the table, or else it's read from standard input
+  from: Text?,            // print a calendar that starts on this day, such as 2027-01-04
+  weeks: period.Length?,  // how many weeks the calendar has
 }
 
-Options is cli.Cli { file as "FILE" }
+Options is cli.Cli { file as "FILE", from as "--from DATE", weeks as "--weeks N" }
+
+// Returns the calendar's dates, or none if just the cycle is wanted.
+fn Options.dates(self) -> Period? {
+  match (@from, @weeks) {
+    (none, none) => none
+    (some(_), none) => fail cli.invalid("rota", "--from needs --weeks")
+    (none, some(_)) => fail cli.invalid("rota", "--weeks needs --from")
+    (some(from), some(weeks)) => {
+      first_day = Date.parse(from)
+        else fail cli.invalid("rota", "--from {from} isn't a date such as 2027-01-04")
+      Period.of(first_day, weeks)
+        else fail cli.invalid("rota", "--from and --weeks take the calendar past 9999-12-31")
+    }
+  }
+}
 
 // The table can't be made into a rota. There's a line for each reason.
 data Refused { reasons: List<Text> }
@@ -40,7 +60,7 @@ fn warn_if_long(agreed: Agreement) {
   }
 }
 
-fn rota_for(table: Str) -> Text {
+fn rota_for(table: Str, dates: Period?) -> Text {
   agreed = sheet.parse(table) catch e { fail Refused { reasons: [e.message] } }
   warn_if_long(agreed)
   planned = rota.plan(agreed) catch e {
@@ -52,17 +72,22 @@ fn rota_for(table: Str) -> Text {
     fail Refused { reasons }
   }
 
-  report.of_rota(planned)
+  if dates is some(span) {
+    report.of_calendar(calendar.of(planned, span))
+  } else {
+    report.of_rota(planned)
+  }
 }
 
 fn main() -> u8 {
   options = cli.read<Options>("rota") catch e { return cli.report(e) }
+  dates = options.dates() catch e { return cli.report(e) }
   input = io.reader_or_stdin(options.file?.path()).read_all() catch e {
     return io.report(2, "rota: {e}")
   }
 
   table = input.utf8() else return io.report(2, "rota: the table has to be saved as CSV in UTF-8")
-  output = rota_for(table) catch refused {
+  output = rota_for(table, dates) catch refused {
     for reason in refused.reasons { io.print_error("rota: {reason}") }
     return 1
   }

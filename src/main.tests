@@ -196,3 +196,52 @@ test "a reader that goes away ends the tool with 141" with scenarios {
     expect process.wait_for_exit(1m) == 141
   })
 }
+
+const halves = "name,Fri\nneeds,1\nhard,no\nAnn,1/2\nBen,1/2\n"
+
+test "a calendar repeats the cycle from any day, and can stop partway through it" with scenarios {
+  with_tool(() => {
+    write_file("table.csv", "name,Fri,Sun\nneeds,1,0\nhard,yes,no\nAnn,1/3,\nBen,2/3,\n")
+    stdout = """
+        The shortest cycle is 3 weeks. Hard shifts are marked *.
+
+        Week of     Fri*  Sun
+        2028-02-16  Ben   -
+        2028-02-23  Ann   -
+        2028-03-01  Ben   -
+        2028-03-08  Ben   -
+
+        No changes from the cycle.
+
+        How far ahead of or behind their share each person ever gets, in shifts,
+        counting from week 1 to the end of any week:
+
+        Person  Shift  Share  Turns  Ahead  Behind  Extra
+        Ann     Fri*     1/3      1    1/3     1/3      0
+        Ben     Fri*     2/3      3    1/3     1/3      0
+
+        """
+    expect run_command("table.csv --from 2028-02-16 --weeks 4") == CommandResult { stdout }
+  })
+}
+
+test "a missing or bad option exits with 2, and is named" with scenarios {
+  with_tool(() => {
+    for (options, problem) in [
+      ("--from 2027-01-04", "--from needs --weeks"),
+      ("--weeks 2", "--weeks needs --from"),
+      ("--from 2027-02-29 --weeks 2", "--from 2027-02-29 isn't a date"),
+      ("--from 2027-1-4 --weeks 2", "--from 2027-1-4 isn't a date"),
+      ("--from 2027-01-04 --weeks 0", "--weeks"),
+      ("--from 2027-01-04 --weeks 521", "--weeks"),
+      ("--from 2027-01-04 --weeks two", "--weeks"),
+      ("--from 9999-12-26 --weeks 1", "past 9999-12-31"),
+    ] {
+      run = run_command(options, input: halves)
+      expect run.exit_code == 2 and run.stdout == "" and run.stderr.lines()[0].contains(problem)
+    }
+
+    expect run_command("--from 9999-12-25 --weeks 1", input: halves).exit_code == 0
+    expect run_command("--from 2027-01-04 --weeks 520", input: halves).exit_code == 0
+  })
+}

@@ -2,6 +2,7 @@
 import unicode
 import ./agreement { Agreement, Shift, Weeks }
 import ./balance
+import ./calendar { Calendar }
 import ./cycle
 import ./drift { Scope }
 import ./roster { Roster }
@@ -15,27 +16,45 @@ const drift_heading = """
     """
 
 pub fn of_rota(planned: Rota) -> Text {
-  var heading = "The shortest cycle is {planned.weeks.size.with_noun("week")}."
-  if planned.agreed.shifts.any(shift => shift.is_hard) { heading += " Hard shifts are marked *." }
-  "{heading}\n\n{weeks_table(planned)}\n{drift_heading}\n\n{drift_table(planned)}"
+  rows = week_rows(planned.agreed, planned.weeks, "Week", at => "{at + 1}")
+  weeks = unicode.format_table(rows, [:right])
+  "{heading(planned)}\n\n{weeks}\n{drift_heading}\n\n{drift_table(planned, planned.weeks)}"
+}
+
+pub fn of_calendar(dated: Calendar) -> Text {
+  planned = dated.planned
+  rows = week_rows(planned.agreed, dated.weeks, "Week of", at => "{dated.dates.start_of(at)}")
+  weeks = unicode.format_table(rows, [:left])
+  figures = drift_table(planned, dated.weeks, shows_extra: true)
+  "{heading(planned)}\n\n{weeks}\nNo changes from the cycle.\n\n{drift_heading}\n\n{figures}"
+}
+
+fn heading(planned: Rota) -> Text {
+  var line = "The shortest cycle is {planned.weeks.size.with_noun("week")}."
+  if planned.agreed.shifts.any(shift => shift.is_hard) { line += " Hard shifts are marked *." }
+  line
 }
 
 fn title(shift: Shift) -> Text {
   if shift.is_hard { "{shift.name}*" } else { shift.name }
 }
 
-fn weeks_table(planned: Rota) -> Text {
-  shifts = planned.agreed.shifts
-  var header: List<Text> = ["Week"]
-  header += shifts.map(title)
+fn week_rows(
+  agreed: Agreement,
+  weeks: [Roster],
+  corner: Str,
+  label: fn(Int) -> Text,
+) -> List<List<Text>> {
+  var header: List<Text> = [corner]
+  header += agreed.shifts.map(title)
   var rows: List<List<Text>> = [header]
-  for at, week in planned.weeks {
-    var row: List<Text> = ["{at + 1}"]
-    for shift in 0..shifts.size { row.push(staff(planned.agreed, week, shift)) }
+  for at, week in weeks {
+    var row: List<Text> = [label(at)]
+    for shift in 0..agreed.shifts.size { row.push(staff(agreed, week, shift)) }
     rows.push(row)
   }
 
-  unicode.format_table(rows, [:right])
+  rows
 }
 
 // The names are joined by a plus, since a name may have a comma in it.
@@ -48,21 +67,29 @@ fn staff(agreed: Agreement, week: Roster, shift: Int) -> Text {
   if names.is_empty() { "-" } else { names.join(" + ") }
 }
 
-fn drift_table(planned: Rota) -> Text {
+fn drift_table(planned: Rota, weeks: [Roster], shows_extra: Bool = false) -> Text {
   var rows: List<List<Text>> = [["Person", "Shift", "Share", "Turns", "Ahead", "Behind"]]
+  if shows_extra { rows[0].push("Extra") }
   length = planned.weeks.size
-  for row in standing.all(planned, planned.weeks) {
-    rows.push([
+  for row in standing.all(planned, weeks) {
+    var cells: List<Text> = [
       planned.agreed.people[row.person].name,
       scope_title(row.scope, planned.agreed.shifts),
       fraction(row.share.turns, length),
       "{row.turns}",
       fraction(row.ahead, length),
       fraction(row.behind, length),
-    ])
+    ]
+
+    if shows_extra { cells.push(signed(row.extra(planned, weeks.size))) }
+    rows.push(cells)
   }
 
-  unicode.format_table(rows, [:left, :left, :right, :right, :right, :right])
+  unicode.format_table(rows, [:left, :left, :right, :right, :right, :right, :right])
+}
+
+fn signed(number: Int) -> Text {
+  if number > 0 { "+{number}" } else { "{number}" }
 }
 
 fn scope_title(scope: Scope, shifts: [Shift]) -> Text {

@@ -11,6 +11,9 @@ pub type Rota { pub readonly agreed: Agreement, pub readonly weeks: List<Roster>
   claim roster.honors(@agreed, @weeks)
   claim @weeks.size <= max_weeks
 
+// The cycle's roster for a week, counting from 0, as the cycle is repeated.
+pub fn Rota.week(self, week: Size) -> read Roster { @weeks[week % @weeks.size] }
+
 pub data Unbalanced { faults: balance.Faults }
 
 pub fn plan(agreed: Agreement) -> Rota {

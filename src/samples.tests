@@ -1,6 +1,8 @@
 // Agreements for the tests of several modules.
 import random
+import time { Date }
 import ./agreement { Agreement, Person, Share, Shift }
+import ./period { Period }
 import ./roster { Duty, Roster }
 
 // Each row is one person's shares, as (turns, weeks). The first `hard` shifts are hard.
@@ -23,6 +25,12 @@ pub fn cycle_of(text: Str) -> List<Roster> {
   text.words().map(word => Roster {
     duties: word.bytes.map(mark => if mark == '-' { Duty.off } else { Duty.on(u32(mark - '0')) }),
   })
+}
+
+pub fn day(text: Str) -> Date { Date.parse(text) else panic("{text} isn't a date") }
+
+pub fn period_of(first_day: Str, weeks: Int) -> Period {
+  Period.of(day(first_day), weeks) else panic("the period ends too late")
 }
 
 // The shape of an agreement that's known to have a rota, for tests to generate.

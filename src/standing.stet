@@ -111,6 +111,16 @@ fn of(planned: Rota, weeks: [Roster], person: Size, scope: Scope) -> Standing {
   Standing { person, scope, share, turns, ahead: furthest.ahead, behind: furthest.behind }
 }
 
+// Returns the row's turns, less those that the cycle gives in that many weeks.
+pub fn Standing.extra(self, planned: Rota, weeks: Size) -> Int {
+  var extra = @turns
+  for week in 0..weeks {
+    if @scope.covers(planned.week(week).duties[@person], planned.agreed.shifts) { extra -= 1 }
+  }
+
+  extra
+}
+
 // Leaves out a total that would only repeat the row of one shift. Everyone gets at least one row.
 fn shown_scopes(agreed: Agreement, person: Size) -> List<Scope> {
   require person < agreed.people.size

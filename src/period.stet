@@ -1,0 +1,21 @@
+// The dates that a calendar covers.
+import time { Date }
+
+pub const max_length = 520
+
+pub type Length = Int where 1 <= it <= max_length
+
+pub type Period { pub readonly first_day: Date, pub readonly weeks: Length }
+
+// Returns none if the last week would end after 9999-12-31.
+pub fn Period.of(first_day: Date, weeks: Length) -> Period? {
+  _ = try first_day.plus_days(7 * weeks - 1)
+  Period { first_day, weeks }
+}
+
+// Weeks are numbered from 0.
+pub fn Period.start_of(self, week: Int) -> Date {
+  require 0 <= week < @weeks
+
+  @first_day.plus_days(7 * week) else panic("a period ends by 9999-12-31")
+}
