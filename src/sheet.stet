@@ -1,7 +1,10 @@
 // Reads an agreement from a CSV table, with a column for each shift and a row for each person.
+// Time away is read from a second table, in the same way.
 import csv
+import time { Date }
 import unicode
 import ./agreement { Agreement, Person, Share, Shift, Weeks, max_weeks }
+import ./away { Absence }
 
 pub data Unreadable { message: Text }
 
@@ -15,7 +18,8 @@ fn Row.cell(self, column: Size) -> Text {
 fn Row.problem(self, what: Str) -> Unreadable { Unreadable { message: "line {@line}: {what}" } }
 
 pub fn parse(text: Str) -> Agreement {
-  rows = filled_rows(text) catch csv.ParseError(e) { fail Unreadable { message: "{e}" } }
+  var rows = List<Row>()
+  each_filled_row(text, separator_of(text), row => rows.push(row))
   header = rows.first() else fail Unreadable { message: "the table is empty" }
   var shifts = parse_header(header), people = List<Person>(), labels = Set<Text>()
   for row in rows[1..] {
@@ -59,11 +63,10 @@ fn label_before_number(line: Str, separator: csv.Separator) -> Text? {
   label
 }
 
-fn filled_rows(text: Str) -> List<Row> {
-  separator = separator_of(text)
+fn each_filled_row(text: Str, separator: csv.Separator, handle: fn(take Row) fails Unreadable) {
   strict = csv.repair(text, separator, csv.Leniency { trim_around_quotes: true })
-  var reader = csv.reader(strict, separator), rows = List<Row>()
-  while reader.next() {
+  var reader = csv.reader(strict, separator)
+  while (reader.next() catch e { fail Unreadable { message: "{e}" } }) {
     cells: List<Text> = reader.row.map(cell => copy unicode.trim(cell))
     last = cells.find_last_where(cell => not as_seen(cell).is_empty()) else continue
     row = Row { line: reader.line, label: cells[0], cells: cells[1..last + 1] }
@@ -71,10 +74,8 @@ fn filled_rows(text: Str) -> List<Row> {
       fail row.problem("a cell has a line break or another control character")
     }
 
-    rows.push(row)
+    handle(row)
   }
-
-  rows
 }
 
 fn parse_header(header: Row) -> List<Shift> {
@@ -196,4 +197,41 @@ fn parse_share(cell: Str) -> Share {
   if turns > weeks { fail BadShare.above_one }
   common = turns.gcd(weeks)
   Share { turns: turns / common, weeks: Weeks.of(weeks / common) else fail BadShare.too_fine }
+}
+
+// `table` is the text that the agreement was read from, which decides the separator.
+pub fn parse_away(text: Str, table: Str, agreed: Agreement) -> List<Absence> {
+  var positions = Map<Text, Size>(), absences = List<Absence>()
+  for at, person in agreed.people { positions[key_of(person.name)] = at }
+  each_filled_row(text, separator_of(table), row => absences.push(parse_absence(row, positions)))
+  absences
+}
+
+fn parse_absence(row: Row, positions: Map<Text, Size>) -> Absence {
+  key = key_of(row.label)
+  if key.is_empty() { fail row.problem("a name is missing") }
+  person = positions.get(key) else fail row.problem("\"{row.label}\" isn't a person in the table")
+
+  first_day =
+    parse_day(row, 0, "first day") else fail row.problem("{row.label}'s first day is missing")
+  last_day = parse_day(row, 1, "last day") else first_day
+  if last_day < first_day {
+    fail row.problem("{row.label}'s last day, \"{last_day}\", is before the first, {first_day}")
+  }
+
+  if row.cells.size > 2 {
+    extra = row.cells[2..].map(as_seen).first_where(cell => not cell.is_empty())
+      else panic("a row ends with a filled cell")
+    fail row.problem("there's a cell after {row.label}'s last day, \"{extra}\"")
+  }
+
+  Absence { person, first_day, last_day }
+}
+
+// Returns none if the cell is blank.
+fn parse_day(row: Row, column: Size, which: Str) -> Date? {
+  cell = row.cell(column)
+  if cell.is_empty() { return none }
+  Date.parse(cell)
+    else fail row.problem("{row.label}'s {which}, \"{cell}\", isn't a date such as 2027-01-04")
 }

@@ -1,5 +1,5 @@
 import random
-import ./samples { Solvable, agreement_of }
+import ./samples { Solvable, agreement_of, day }
 
 fn refusal(text: Str) -> Text {
   _ = parse(text) catch e { return e.message }
@@ -260,4 +260,62 @@ test "a damaged table is read or refused, with no panic" (position: u8, new_byte
   at = Int(position) % input.size
   if new_byte is some(byte) { input[at] = byte } else { input.truncate(at) }
   expect not refusal(input.utf8_lossy()).is_empty()
+}
+
+const team = ",Fri\nneeds,1\nAnn,1/2\n\"O'Neil, Ben\",1/2"
+
+fn away_refusal(text: Str) -> Text {
+  _ = parse_away(text, team, parse(team)) catch e { return e.message }
+  "accepted"
+}
+
+test "time away is read as the table is, with its separator and its way of comparing names" {
+  (table, text) = each(
+    (team, "Ann, 2027-01-11, 2027-01-24\n\"O'Neil, Ben\", 2027-01-04"),
+    (
+      team,
+      "\u{feff}ANN,2027-01-11,\"2027-01-24\",\r\n,,\r\n \"o’neil,  ben\" ,2027-01-04\u{200b},,\r\n",
+    ),
+    (";Fri\nneeds;1\nAnn\nLi, Ben;1", "Ann;2027-01-11;2027-01-24\nLi, Ben;2027-01-04;2027-01-04"),
+    ("\tFri\nneeds\t1\nAnn\nBen\t1", "Ann\t2027-01-11\t2027-01-24\n\nBen\t2027-01-04\t\n"),
+  )
+  expect parse_away(text, table, parse(table)) == [
+    Absence { person: 0, first_day: day("2027-01-11"), last_day: day("2027-01-24") },
+    Absence { person: 1, first_day: day("2027-01-04"), last_day: day("2027-01-04") },
+  ]
+}
+
+test "an empty away file means that nobody is away" {
+  expect parse_away(each("", "\n , \n"), team, parse(team)).is_empty()
+}
+
+test "a bad row of time away is refused, with its line and cell" {
+  (row, problem) = each(
+    ("Anne, 2027-01-04", `"Anne" isn't a person in the table`),
+    ("needs, 2027-01-04", `"needs" isn't a person in the table`),
+    ("Ann;2027-01-04", `"Ann;2027-01-04" isn't a person in the table`),
+    (", 2027-01-04", "a name is missing"),
+    ("Ann", "Ann's first day is missing"),
+    ("Ann, , 2027-01-04", "Ann's first day is missing"),
+    ("Ann, 2027-02-29", `Ann's first day, "2027-02-29", isn't a date such as 2027-01-04`),
+    ("Ann, 2027-01-04, 5/1/27", `Ann's last day, "5/1/27", isn't a date such as 2027-01-04`),
+    (
+      "Ann, 2027-01-04, 2027-01-03",
+      `Ann's last day, "2027-01-03", is before the first, 2027-01-04`,
+    ),
+    ("Ann, 2027-01-04, 2027-01-05, Spain", `there's a cell after Ann's last day, "Spain"`),
+    ("Ann, 2027-01-04, , , Spain", `there's a cell after Ann's last day, "Spain"`),
+    ("Ann\u{7}, 2027-01-04", "a cell has a line break or another control character"),
+  )
+  expect away_refusal("Ann, 2027-01-04\n\n{row}\nNobody") == "line 3: {problem}"
+}
+
+test "the first bad row of time away is refused, whatever is wrong with a later one" {
+  later = each("\"Ann, 2027-01-04", "An\"n, 2027-01-04", "Ann\u{7}, 2027-01-04")
+  expect away_refusal("Ann\n{later}") == "line 1: Ann's first day is missing"
+}
+
+test "broken quotes in time away are refused, with their line" {
+  expect away_refusal("Ann, 2027-01-04\n\"Ann, 2027-01-04\nAnn")
+    == "a quote isn't closed, on line 2"
 }
