@@ -1,0 +1,92 @@
+// Fills a week again once those who are away have come off it.
+//
+// Each empty place is filled by a chain of moves: someone takes it, someone else takes theirs, and
+// so on, until the one who moves had the week off. If a roster is the cheapest way to staff its
+// places, then with the cheapest chain it's the cheapest way to staff one more.
+import ./agreement { Agreement }
+import ./roster { Duty, Roster }
+
+// What counts against a roster. Each field only matters where those before it are tied.
+pub data Cost { stand_ins: Int = 0, hard_running: Int = 0, extras: Int = 0, positions: Int = 0 }
+
+pub Cost is Ordered
+
+fn Cost.plus(self, other: Cost, times: Int = 1) -> Cost {
+  Cost {
+    stand_ins: @stand_ins + times * other.stand_ins,
+    hard_running: @hard_running + times * other.hard_running,
+    extras: @extras + times * other.extras,
+    positions: @positions + times * other.positions,
+  }
+}
+
+// `week` fills as many places as possible. `short` has, in order, each shift that's short of people
+// in any roster that does.
+pub data Attempt { week: Roster, short: List<Int> }
+
+// `cost` is given a person and a duty. For the result to be the cheapest, their duty in `start` and
+// a week off have to cost nothing, and no other duty can cost less.
+pub fn fill(
+  agreed: Agreement,
+  is_away: [Bool],
+  start: Roster,
+  cost: fn(Int, Duty) -> Cost,
+) -> Attempt {
+  var week = Roster {
+    duties: List.filled_by(start.duties.size, person => {
+      if is_away[person] { Duty.off } else { start.duties[person] }
+    }),
+  }
+
+  var is_short = List.filled(agreed.shifts.size, false)
+  for at, shift in agreed.shifts {
+    while week.duties.count(duty => duty.is_on(at)) < shift.need {
+      chains = cheapest_chains(agreed, is_away, week, at, cost)
+      if chains.last() is some(some(complete)) {
+        week = complete.week
+      } else {
+        // The empty place can be passed to these shifts, and no later chain goes through them.
+        for other, edit flag in is_short { flag = flag or chains[other] is not none }
+        break
+      }
+    }
+  }
+
+  Attempt { week, short: List.filled_by(is_short.size, at => at).filter(at => is_short[at]) }
+}
+
+// The week after a chain of moves, and what they add to its cost.
+data Chain { week: Roster, cost: Cost }
+
+// Returns, for each shift, the cheapest chain that passes the short shift's empty place on to it,
+// and then the cheapest that ends with someone who was off. A move can lower the cost, by undoing
+// an earlier choice, so a shift is looked at again whenever its chain gets cheaper.
+fn cheapest_chains(
+  agreed: Agreement,
+  is_away: [Bool],
+  week: Roster,
+  short: Size,
+  cost: fn(Int, Duty) -> Cost,
+) -> List<Chain?> {
+  off = agreed.shifts.size
+  var chains = List<Chain?>.filled(off + 1, none), waiting: List<Int> = [short]
+  chains[short] = Chain { week, cost: Cost {} }
+  while not waiting.is_empty() {
+    shift = waiting.remove(0)
+    chain = copy chains[shift] else panic("a shift waits once it has a chain")
+    taken = Duty.on(u32(shift))
+    for person, given_up in chain.week.duties {
+      if is_away[person] or agreed.people[person].shares[shift].turns == 0 { continue }
+      vacated = if given_up is :on(other) { Int(other) } else { off }
+      total = chain.cost.plus(cost(person, taken)).plus(cost(person, given_up), times: -1)
+      if chains[vacated] is some(known) and known.cost <= total { continue }
+
+      var moved = copy chain.week
+      moved.duties[person] = taken
+      chains[vacated] = Chain { week: moved, cost: total }
+      if vacated != off { waiting.push_unique(vacated) }
+    }
+  }
+
+  chains
+}
