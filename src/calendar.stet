@@ -1,6 +1,11 @@
-// Lays the cycle out over dated weeks.
+// Lays the cycle out over dated weeks, and covers time away.
+//
+// `away` says, for each week and then each person, whether they're away.
+import ./agreement { Agreement }
+import ./cover { Cost }
+import ./drift { Scope }
 import ./period { Period }
-import ./roster { Roster }
+import ./roster { Duty, Roster }
 import ./rota { Rota }
 
 pub type Calendar {
@@ -9,6 +14,69 @@ pub type Calendar {
   pub readonly weeks: List<Roster>,
 }
 
-pub fn of(planned: Rota, dates: Period) -> Calendar {
-  Calendar { planned, dates, weeks: List.filled_by(dates.weeks, week => planned.week(week)) }
+// A week that can't be filled, counting from 0, and the shifts that have too few people.
+pub data Shortage { week: Size, shifts: List<Int> }
+
+// These don't depend on the cycle, so a calendar can be refused before that's worked out.
+pub fn shortages(agreed: Agreement, away: [List<Bool>]) -> List<Shortage> {
+  var found = List<Shortage>()
+
+  // Any start gives the same answer, and the week before leaves little to fill.
+  var start = Roster { duties: List.filled(agreed.people.size, Duty.off) }
+  for week, is_away in away {
+    attempt = cover.fill(agreed, is_away, start, (_, _) => Cost {})
+    if not attempt.short.is_empty() { found.push(Shortage { week, shifts: attempt.short }) }
+    start = attempt.week
+  }
+
+  found
+}
+
+pub fn of(planned: Rota, dates: Period, away: [List<Bool>]) -> Calendar {
+  var weeks = List<Roster>()
+  for is_away in away { weeks.push(next_week(planned, weeks, is_away)) }
+  Calendar { planned, dates, weeks }
+}
+
+// It isn't told of later time away, so that can't change this week.
+fn next_week(planned: Rota, earlier: [Roster], is_away: [Bool]) -> Roster {
+  extras = extras_after(planned, earlier)
+  attempt = cover.fill(planned.agreed, is_away, planned.week(earlier.size), (person, duty) => {
+    cost_of(planned, earlier, extras, person, duty)
+  })
+
+  if not attempt.short.is_empty() { panic("a calendar with a shortage has been refused") }
+  attempt.week
+}
+
+// Returns, for each person and then each shift, their turns less those that the cycle gave them.
+fn extras_after(planned: Rota, weeks: [Roster]) -> List<List<Int>> {
+  var extras = List.filled(planned.agreed.people.size, List.filled(planned.agreed.shifts.size, 0))
+  for at, week in weeks {
+    usual = planned.week(at)
+    for person, duty in week.duties {
+      if duty == usual.duties[person] { continue }
+      if duty is :on(shift) { extras[person][shift] += 1 }
+      if usual.duties[person] is :on(shift) { extras[person][shift] -= 1 }
+    }
+  }
+
+  extras
+}
+
+// What counts against giving the person this duty in the week after `earlier`.
+fn cost_of(planned: Rota, earlier: [Roster], extras: [List<Int>], person: Int, duty: Duty) -> Cost {
+  :on(shift) = duty else return Cost {}
+  if duty == planned.week(earlier.size).duties[person] { return Cost {} }
+
+  shifts = planned.agreed.shifts
+  hard = Scope.hard_shifts
+  was_on_hard = earlier.last() is some(previous) and hard.covers(previous.duties[person], shifts)
+  is_due_on_hard = hard.covers(planned.week(earlier.size + 1).duties[person], shifts)
+  Cost {
+    stand_ins: 1,
+    hard_running: Int(shifts[shift].is_hard and (was_on_hard or is_due_on_hard)),
+    extras: extras[person][shift],
+    positions: person,
+  }
 }

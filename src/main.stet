@@ -1,9 +1,9 @@
-// rota [FILE] [--from DATE --weeks N]
+// rota [FILE] [--from DATE --weeks N [--away FILE]]
 import cli
 import io
 import time { Date }
 import ./agreement { Agreement }
-import ./balance
+import ./away
 import ./calendar
 import ./cycle
 import ./period { Period }
@@ -29,13 +29,17 @@ data Options {
   file: cli.FileOrDash?,  // the table, or else it's read from standard input
   from: Text?,            // print a calendar that starts on this day, such as 2027-01-04
   weeks: period.Length?,  // how many weeks the calendar has
+  away: cli.File?,        // time away to cover, in rows such as: Ann, 2027-01-11, 2027-01-24
 }
 
-Options is cli.Cli { file as "FILE", from as "--from DATE", weeks as "--weeks N" }
+Options is cli.Cli {
+  file as "FILE", from as "--from DATE", weeks as "--weeks N", away as "--away FILE"
+}
 
 // Returns the calendar's dates, or none if just the cycle is wanted.
 fn Options.dates(self) -> Period? {
   match (@from, @weeks) {
+    (none, none) if @away is not none => fail cli.invalid("rota", "--away needs --from and --weeks")
     (none, none) => none
     (some(_), none) => fail cli.invalid("rota", "--from needs --weeks")
     (none, some(_)) => fail cli.invalid("rota", "--weeks needs --from")
@@ -48,35 +52,58 @@ fn Options.dates(self) -> Period? {
   }
 }
 
-// The table can't be made into a rota. There's a line for each reason.
+// The calendar that's wanted. With no --away, `away_file` and `away_text` are empty.
+data Request { dates: Period, away_file: Text, away_text: Text }
+
+// The input can't be made into a rota. There's a line for each reason.
 data Refused { reasons: List<Text> }
 
 // A few awkward fractions can need thousands of weeks, so this is said before the work starts.
-fn warn_if_long(agreed: Agreement) {
-  length = cycle.shortest(agreed) catch cycle.TooLong(_) { return }  // That's refused instead.
-  if length > long_cycle_weeks and balance.faults(agreed).is_empty() {
+fn warn_if_long(length: cycle.Length) {
+  if length > long_cycle_weeks {
     advice = "simpler fractions would give a shorter one"
     io.print_error("rota: note: these shares need a cycle of {length.with_noun("week")}; {advice}")
   }
 }
 
-fn rota_for(table: Str, dates: Period?) -> Text {
+fn rota_for(table: Str, request: Request?) -> Text {
   agreed = sheet.parse(table) catch e { fail Refused { reasons: [e.message] } }
-  warn_if_long(agreed)
-  planned = rota.plan(agreed) catch e {
+  printout_for(agreed, table, request) catch e {
     reasons: List<Text> = match e {
       cycle.TooLong(refusal) => [report.of_too_long(agreed, refusal)]
       rota.Unbalanced(refusal) => report.of_faults(agreed, refusal.faults)
+      Refused(refusal) => refusal.reasons
     }
 
     fail Refused { reasons }
   }
+}
 
-  if dates is some(span) {
-    report.of_calendar(calendar.of(planned, span))
-  } else {
-    report.of_rota(planned)
+// Every refusal comes before the note and the work.
+fn printout_for(agreed: Agreement, table: Str, request: Request?) -> Text {
+  length = rota.cycle_length(agreed)
+  some(wanted) = request else {
+    warn_if_long(length)
+    return report.of_rota(rota.plan(agreed))
   }
+
+  absences = sheet.parse_away(wanted.away_text, table, agreed) catch e {
+    fail Refused { reasons: ["{wanted.away_file}: {e.message}"] }
+  }
+
+  weeks_away = away.by_week(absences, agreed.people.size, wanted.dates)
+  shortages = calendar.shortages(agreed, weeks_away)
+  if not shortages.is_empty() {
+    fail Refused { reasons: shortages.map(week => report.of_shortage(agreed, wanted.dates, week)) }
+  }
+
+  warn_if_long(length)
+  report.of_calendar(calendar.of(rota.plan(agreed), wanted.dates, weeks_away))
+}
+
+fn read_request(dates: Period, away_file: cli.File?) -> Request {
+  file = away_file else return Request { dates, away_file: "", away_text: "" }
+  Request { dates, away_file: "{file}", away_text: io.read_text(file.path()) }
 }
 
 fn main() -> u8 {
@@ -87,7 +114,12 @@ fn main() -> u8 {
   }
 
   table = input.utf8() else return io.report(2, "rota: the table has to be saved as CSV in UTF-8")
-  output = rota_for(table, dates) catch refused {
+  var request: Request? = none
+  if dates is some(span) {
+    request = read_request(span, options.away) catch e { return io.report(2, "rota: {e}") }
+  }
+
+  output = rota_for(table, request) catch refused {
     for reason in refused.reasons { io.print_error("rota: {reason}") }
     return 1
   }

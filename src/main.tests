@@ -230,6 +230,8 @@ test "a missing or bad option exits with 2, and is named" with scenarios {
     for (options, problem) in [
       ("--from 2027-01-04", "--from needs --weeks"),
       ("--weeks 2", "--weeks needs --from"),
+      ("--away away.csv", "--away needs --from and --weeks"),
+      ("--weeks 2 --away away.csv", "--weeks needs --from"),
       ("--from 2027-02-29 --weeks 2", "--from 2027-02-29 isn't a date"),
       ("--from 2027-1-4 --weeks 2", "--from 2027-1-4 isn't a date"),
       ("--from 2027-01-04 --weeks 0", "--weeks"),
@@ -243,5 +245,68 @@ test "a missing or bad option exits with 2, and is named" with scenarios {
 
     expect run_command("--from 9999-12-25 --weeks 1", input: halves).exit_code == 0
     expect run_command("--from 2027-01-04 --weeks 520", input: halves).exit_code == 0
+  })
+}
+
+fn run_calendar(table: Str, away: Str, weeks: Int) -> CommandResult {
+  write_file("table.csv", table)
+  write_file("away.csv", away)
+  run_command("table.csv --from 2027-01-04 --weeks {weeks} --away away.csv")
+}
+
+test "each shift that changes is listed, with everyone who's off and on" with scenarios {
+  with_tool(() => {
+    table = ",Sun\nneeds,2\nhard,yes\nAnn,1/2\nBen,1/2\nCat,1/2\nDev,1/2"
+    output = run_calendar(table, "Ann, 2027-01-04\nDev, 2027-01-05", 1).stdout
+    expect output.contains("\n2027-01-04  Sun*   Ann + Dev  Ben + Cat\n")
+    expect output.contains("\nAnn     Sun*     1/2      0      0     1/2     -1\n")
+    expect output.contains("\nBen     Sun*     1/2      1    1/2       0     +1\n")
+  })
+}
+
+test "each week that can't be filled gets a line, with the shifts that compete" with scenarios {
+  with_tool(() => {
+    table =
+      "name,Fri,Sat,Sun\nneeds,1,1,1\nhard,no,no,no\nAnn,1/2,,\nBen,1/2,1/2,\nCat,,1/2,\nDev,,,1\n"
+    away = "Ann, 2027-01-11, 2027-01-17\nCat, 2027-01-13\n"
+    second = "rota: the week of 2027-01-11 has too few people for Fri, Sat\n"
+    expect run_calendar(table, away, 3) == refused(second)
+    expect run_calendar(table, away + "Dev, 2027-01-18\nDev, 2027-01-04", 3) == refused(
+      "rota: the week of 2027-01-04 has too few people for Sun\n{second}"
+        + "rota: the week of 2027-01-18 has too few people for Sun\n"
+    )
+  })
+}
+
+test "the table is refused first, then the away file, then a week, with no note" with scenarios {
+  with_tool(() => {
+    expect run_calendar(halves, "Ben, 2027-01-11\nAnne, 2027-01-04\n", 2)
+      == refused("rota: away.csv: line 2: \"Anne\" isn't a person in the table\n")
+
+    both = "Ann, 2027-01-04\nBen, 2027-01-04\n"
+    expect run_calendar(",Sun\nneeds,1\nAnn,1/2\nBen", both + "Anne", 1)
+      == refused("rota: Sun needs 1 person, so its shares must add up to 1, not 1/2\n")
+    expect run_calendar(",Sun\nneeds,1\nAnn,1/100001\nBen,100000/100001", both + "Anne", 1)
+      == refused(
+        "rota: Ann's share of Sun takes the cycle past 100,000 weeks: use simpler fractions\n"
+      )
+
+    long = ",Sun\nneeds,1\nAnn,1/521\nBen,520/521"
+    expect run_calendar(long, both + "Ann", 1)
+      == refused("rota: away.csv: line 3: Ann's first day is missing\n")
+    expect run_calendar(long, both, 1)
+      == refused("rota: the week of 2027-01-04 has too few people for Sun\n")
+    expect run_calendar(long, "", 1).stderr.starts_with("rota: note: these shares need a cycle")
+  })
+}
+
+test "an away file that can't be read exits with 2, even if the table is bad" with scenarios {
+  with_tool(() => {
+    command = "--from 2027-01-04 --weeks 1 --away x"
+    expect run_command(command, input: "bad")
+      == CommandResult { exit_code: 2, stderr: "rota: \"x\": no such file or folder\n" }
+    write_file("x", [u8(255)])
+    expect run_command(command, input: "bad")
+      == CommandResult { exit_code: 2, stderr: "rota: \"x\": it isn't UTF-8 text\n" }
   })
 }

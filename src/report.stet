@@ -2,9 +2,10 @@
 import unicode
 import ./agreement { Agreement, Shift, Weeks }
 import ./balance
-import ./calendar { Calendar }
+import ./calendar { Calendar, Shortage }
 import ./cycle
 import ./drift { Scope }
+import ./period { Period }
 import ./roster { Roster }
 import ./rota { Rota }
 import ./standing
@@ -26,7 +27,7 @@ pub fn of_calendar(dated: Calendar) -> Text {
   rows = week_rows(planned.agreed, dated.weeks, "Week of", at => "{dated.dates.start_of(at)}")
   weeks = unicode.format_table(rows, [:left])
   figures = drift_table(planned, dated.weeks, shows_extra: true)
-  "{heading(planned)}\n\n{weeks}\nNo changes from the cycle.\n\n{drift_heading}\n\n{figures}"
+  "{heading(planned)}\n\n{weeks}\n{changes(dated)}\n{drift_heading}\n\n{figures}"
 }
 
 fn heading(planned: Rota) -> Text {
@@ -57,11 +58,37 @@ fn week_rows(
   rows
 }
 
-// The names are joined by a plus, since a name may have a comma in it.
+fn changes(dated: Calendar) -> Text {
+  agreed = dated.planned.agreed
+  var rows: List<List<Text>> = [["Week of", "Shift", "Off", "On"]]
+  for at, week in dated.weeks {
+    usual = dated.planned.week(at)
+    for column, shift in agreed.shifts {
+      off = names_where(agreed, person => is_only_in(usual, week, person, column))
+      on = names_where(agreed, person => is_only_in(week, usual, person, column))
+      if off != on {
+        rows.push(["{dated.dates.start_of(at)}", title(shift), off, on])
+      }
+    }
+  }
+
+  if rows.size == 1 { return "No changes from the cycle.\n" }
+  "Changes from the cycle:\n\n{unicode.format_table(rows, [:left])}"
+}
+
+fn is_only_in(week: Roster, other: Roster, person: Int, shift: Int) -> Bool {
+  week.duties[person].is_on(shift) and not other.duties[person].is_on(shift)
+}
+
 fn staff(agreed: Agreement, week: Roster, shift: Int) -> Text {
+  names_where(agreed, person => week.duties[person].is_on(shift))
+}
+
+// The names are joined by a plus, since a name may have a comma in it.
+fn names_where(agreed: Agreement, is_listed: fn(Int) -> Bool) -> Text {
   var names = List<Str>()
-  for person, duty in week.duties {
-    if duty.is_on(shift) { names.push(agreed.people[person].name) }
+  for at, person in agreed.people {
+    if is_listed(at) { names.push(person.name) }
   }
 
   if names.is_empty() { "-" } else { names.join(" + ") }
@@ -129,6 +156,11 @@ pub fn of_faults(agreed: Agreement, faults: balance.Faults) -> List<Text> {
 pub fn of_too_long(agreed: Agreement, refusal: cycle.TooLong) -> Text {
   whose = "{agreed.people[refusal.person].name}'s share of {agreed.shifts[refusal.shift].name}"
   "{whose} takes the cycle past {cycle.max_length.with_commas()} weeks: use simpler fractions"
+}
+
+pub fn of_shortage(agreed: Agreement, dates: Period, shortage: Shortage) -> Text {
+  names = shortage.shifts.map(at => agreed.shifts[at].name).join(", ")
+  "the week of {dates.start_of(shortage.week)} has too few people for {names}"
 }
 
 // Writes a fraction in its lowest terms.

@@ -16,6 +16,14 @@ pub fn Rota.week(self, week: Size) -> read Roster { @weeks[week % @weeks.size] }
 
 pub data Unbalanced { faults: balance.Faults }
 
+// Makes every refusal that `plan` can, without the work of finding the weeks.
+pub fn cycle_length(agreed: Agreement) -> cycle.Length {
+  faults = balance.faults(agreed)
+  if not faults.is_empty() { fail Unbalanced { faults } }
+
+  cycle.shortest(agreed)
+}
+
 pub fn plan(agreed: Agreement) -> Rota {
   claim if succeeds { result.agreed == agreed }
 
@@ -61,10 +69,7 @@ pub fn plan(agreed: Agreement) -> Rota {
     counting.shares_add_up(agreed, other, other.size)
   }
 
-  faults = balance.faults(agreed)
-  if not faults.is_empty() { fail Unbalanced { faults } }
-
-  length = cycle.shortest(agreed)
+  length = cycle_length(agreed)
   weeks = spread.arrange(agreed, decompose.into_rosters(agreed, length))
 
   // So the check can't fail. It's cheap, and stays as a second line of defense.
