@@ -1,4 +1,4 @@
-// Lays the cycle out over dated weeks, and covers time away.
+// Lays the cycle out over dated weeks, covers time away, and pays the cover back.
 //
 // `away` says, for each week and then each person, whether they're away.
 import ./agreement { Agreement }
@@ -41,12 +41,13 @@ pub fn of(planned: Rota, dates: Period, away: [List<Bool>]) -> Calendar {
 // It isn't told of later time away, so that can't change this week.
 fn next_week(planned: Rota, earlier: [Roster], is_away: [Bool]) -> Roster {
   extras = extras_after(planned, earlier)
-  attempt = cover.fill(planned.agreed, is_away, planned.week(earlier.size), (person, duty) => {
+  usual = planned.week(earlier.size)
+  attempt = cover.fill(planned.agreed, is_away, usual, (person, duty) => {
     cost_of(planned, earlier, extras, person, duty)
   })
 
   if not attempt.short.is_empty() { panic("a calendar with a shortage has been refused") }
-  attempt.week
+  paid_back(planned.agreed, attempt.week, usual, extras, is_away)
 }
 
 // Returns, for each person and then each shift, their turns less those that the cycle gave them.
@@ -79,4 +80,39 @@ fn cost_of(planned: Rota, earlier: [Roster], extras: [List<Int>], person: Int, d
     extras: extras[person][shift],
     positions: person,
   }
+}
+
+// Has those who are ahead on their usual shift hand it to those who are owed it.
+fn paid_back(
+  agreed: Agreement,
+  take week: Roster,
+  usual: Roster,
+  extras: [List<Int>],
+  is_away: [Bool],
+) -> Roster {
+  for shift in 0..agreed.shifts.size {
+    for giver, duty in usual.duties {
+      if not duty.is_on(shift) or week.duties[giver] != duty or extras[giver][shift] <= 0 {
+        continue
+      }
+
+      taker = most_owed(week, shift, extras, is_away) else break
+      week.duties.swap(giver, taker)
+    }
+  }
+
+  week
+}
+
+// Of those who are free and are owed the shift, returns the first with the lowest extra.
+fn most_owed(week: Roster, shift: Size, extras: [List<Int>], is_away: [Bool]) -> Int? {
+  var found: Int? = none, lowest = 0
+  for person, duty in week.duties {
+    if duty == :off and not is_away[person] and extras[person][shift] < lowest {
+      found = person
+      lowest = extras[person][shift]
+    }
+  }
+
+  found
 }

@@ -310,3 +310,174 @@ test "an away file that can't be read exits with 2, even if the table is bad" wi
       == CommandResult { exit_code: 2, stderr: "rota: \"x\": it isn't UTF-8 text\n" }
   })
 }
+
+test "a day away is covered, and paid back" with scenarios {
+  with_tool(() => {
+    away = "ann, 2027-01-10\n\nBen, 2026-12-20, 2027-01-03\n"
+    stdout = """
+        The shortest cycle is 2 weeks.
+
+        Week of     Fri
+        2027-01-04  Ben
+        2027-01-11  Ann
+        2027-01-18  Ann
+        2027-01-25  Ben
+
+        Changes from the cycle:
+
+        Week of     Shift  Off  On
+        2027-01-04  Fri    Ann  Ben
+        2027-01-11  Fri    Ben  Ann
+
+        How far ahead of or behind their share each person ever gets, in shifts,
+        counting from week 1 to the end of any week:
+
+        Person  Shift  Share  Turns  Ahead  Behind  Extra
+        Ann     Fri      1/2      2    1/2     1/2      0
+        Ben     Fri      1/2      2    1/2     1/2      0
+
+        """
+    expect run_calendar(halves, away, 4) == CommandResult { stdout }
+  })
+}
+
+test "someone moves between shifts to cover, and both shifts are paid back" with scenarios {
+  with_tool(() => {
+    table = "name,Fri,Sun\nneeds,1,1\nhard,no,no\nAnn,1/2,\nBen,1/2,1/2\nCat,,1/2\n"
+    away = "Ann, 2027-01-04, 2027-01-17\n"
+    stdout = """
+        The shortest cycle is 2 weeks.
+
+        Week of     Fri  Sun
+        2027-01-04  Ben  Cat
+        2027-01-11  Ben  Cat
+        2027-01-18  Ann  Ben
+        2027-01-25  Ann  Ben
+
+        Changes from the cycle:
+
+        Week of     Shift  Off  On
+        2027-01-04  Fri    Ann  Ben
+        2027-01-04  Sun    Ben  Cat
+        2027-01-25  Fri    Ben  Ann
+        2027-01-25  Sun    Cat  Ben
+
+        How far ahead of or behind their share each person ever gets, in shifts,
+        counting from week 1 to the end of any week:
+
+        Person  Shift         Share  Turns  Ahead  Behind  Extra
+        Ann     Fri             1/2      2      0       1      0
+        Ben     Fri             1/2      2      1       0      0
+        Ben     Sun             1/2      2      0       1      0
+        Ben     (all shifts)      1      4      0       0      0
+        Cat     Sun             1/2      2      1       0      0
+
+        """
+    expect run_calendar(table, away, 4) == CommandResult { stdout }
+  })
+}
+
+test "cover avoids hard shifts two weeks running, and paying back outranks the spread"
+    with scenarios {
+  with_tool(() => {
+    table = "name,Fri\nneeds,1\nhard,yes\nAnn,1/4\nBen,1/4\nCat,1/4\nDev,1/4\n"
+    away = "Ann, 2027-01-11\n"
+    stdout = """
+        The shortest cycle is 4 weeks. Hard shifts are marked *.
+
+        Week of     Fri*
+        2027-01-04  Dev
+        2027-01-11  Cat
+        2027-01-18  Ben
+        2027-01-25  Ann
+        2027-02-01  Dev
+        2027-02-08  Ann
+        2027-02-15  Ben
+        2027-02-22  Cat
+
+        Changes from the cycle:
+
+        Week of     Shift  Off  On
+        2027-01-11  Fri*   Ann  Cat
+        2027-01-25  Fri*   Cat  Ann
+
+        How far ahead of or behind their share each person ever gets, in shifts,
+        counting from week 1 to the end of any week:
+
+        Person  Shift  Share  Turns  Ahead  Behind  Extra
+        Ann     Fri*     1/4      2    1/2     3/4      0
+        Ben     Fri*     1/4      2    1/4     1/2      0
+        Cat     Fri*     1/4      2    1/2     3/4      0
+        Dev     Fri*     1/4      2    3/4       0      0
+
+        """
+    expect run_calendar(table, away, 8) == CommandResult { stdout }
+  })
+}
+
+test "a calendar can end with turns owed" with scenarios {
+  with_tool(() => {
+    table = """
+        name,Friday night,Saturday night,Sunday
+        needs,1,1,2
+        hard,yes,yes,no
+        Ann,1/3,,1/2
+        Ben,1/3,1/6,1/3
+        Cat,1/6,1/3,1/6
+        Dev,,1/3,1/2
+        Eve,1/6,1/6,1/2
+        """
+    away = "Ben, 2027-01-04, 2027-01-06\nCat, 2027-01-16, 2027-01-19\n"
+    stdout = """
+        The shortest cycle is 6 weeks. Hard shifts are marked *.
+
+        Week of     Friday night*  Saturday night*  Sunday
+        2027-01-04  Cat            Dev              Ann + Eve
+        2027-01-11  Eve            Ben              Ann + Dev
+        2027-01-18  Ann            Ben              Dev + Eve
+        2027-01-25  Cat            Dev              Ann + Ben
+        2027-02-01  Ben            Eve              Cat + Dev
+        2027-02-08  Ann            Cat              Ben + Eve
+        2027-02-15  Ben            Dev              Ann + Eve
+        2027-02-22  Eve            Cat              Ben + Dev
+
+        Changes from the cycle:
+
+        Week of     Shift            Off  On
+        2027-01-04  Friday night*    Ben  Cat
+        2027-01-11  Saturday night*  Cat  Ben
+        2027-01-11  Sunday           Ben  Ann
+        2027-01-18  Sunday           Cat  Dev
+        2027-02-01  Sunday           Ann  Cat
+        2027-02-08  Sunday           Dev  Ben
+
+        How far ahead of or behind their share each person ever gets, in shifts,
+        counting from week 1 to the end of any week:
+
+        Person  Shift            Share  Turns  Ahead  Behind  Extra
+        Ann     Friday night*      1/3      2      0     2/3      0
+        Ann     Sunday             1/2      4      1       0      0
+        Ann     (all shifts)       5/6      6    2/3     2/3      0
+        Ben     Friday night*      1/3      2      0     4/3     -1
+        Ben     Saturday night*    1/6      2    3/2     1/6     +1
+        Ben     Sunday             1/3      3    1/3       1      0
+        Ben     (hard shifts)      1/2      4    1/2     1/2      0
+        Ben     (all shifts)       5/6      7    1/3     5/6      0
+        Cat     Friday night*      1/6      2    4/3       0     +1
+        Cat     Saturday night*    1/3      2      0     5/3     -1
+        Cat     Sunday             1/6      1    1/6     2/3      0
+        Cat     (hard shifts)      1/2      4    1/2     1/2      0
+        Cat     (all shifts)       2/3      5    1/3       1      0
+        Dev     Saturday night*    1/3      3    2/3       0      0
+        Dev     Sunday             1/2      4    1/2     1/2      0
+        Dev     (all shifts)       5/6      7    5/6       0      0
+        Eve     Friday night*      1/6      2    2/3     1/6      0
+        Eve     Saturday night*    1/6      1    1/6     2/3      0
+        Eve     Sunday             1/2      4    1/2     1/2      0
+        Eve     (hard shifts)      1/3      3    1/3     1/3      0
+        Eve     (all shifts)       5/6      7    1/2     1/3      0
+
+        """
+    expect run_calendar(table, away, 8) == CommandResult { stdout }
+  })
+}
