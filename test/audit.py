@@ -5,18 +5,7 @@ import random
 import re
 from fractions import Fraction
 
-from tables import cells, deal, run
-
-
-def drift_rows(person, shares, hard):
-    """Returns the rows that a person should get, each with the shifts that it counts."""
-    own = [at for at, share in enumerate(shares) if share]
-    rows = [(person, f"S{at}*" if at < hard else f"S{at}", [at]) for at in own]
-    if sum(at < hard for at in own) > 1:
-        rows.append((person, "(hard shifts)", range(hard)))
-    if len(own) != 1:
-        rows.append((person, "(all shifts)", range(len(shares))))
-    return rows
+from tables import cells, deal, drift_rows, run
 
 
 def audit_rota(needs, hard, shares, output):

@@ -18,13 +18,24 @@ def deal(rng, people, needs, weeks):
     return shares
 
 
-def run(needs, hard, shares):
+def run(needs, hard, shares, options=()):
     rows = [["name"] + [f"S{at}" for at in range(len(needs))], ["needs"] + needs]
     rows += [["hard"] + ["yes"] * hard] + [[f"P{at}"] + row for at, row in enumerate(shares)]
     table = "\n".join(",".join(map(str, row)) for row in rows)
-    command = [os.environ["PROGRAM"]]
+    command = [os.environ["PROGRAM"], *options]
     return subprocess.run(command, input=table, text=True, capture_output=True, timeout=120)
 
 
 def cells(table):
     return [re.split(" {2,}", line.strip()) for line in table.splitlines()[1:]]
+
+
+def drift_rows(person, shares, hard):
+    """Returns the rows that a person should get, each with the shifts that it counts."""
+    own = [at for at, share in enumerate(shares) if share]
+    rows = [(person, f"S{at}*" if at < hard else f"S{at}", [at]) for at in own]
+    if sum(at < hard for at in own) > 1:
+        rows.append((person, "(hard shifts)", range(hard)))
+    if len(own) != 1:
+        rows.append((person, "(all shifts)", range(len(shares))))
+    return rows

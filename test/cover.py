@@ -1,0 +1,174 @@
+#!/usr/bin/env python3
+"""Audits the built program's calendars against the rules of cover, by trying every roster."""
+import itertools
+import random
+import re
+from collections import Counter
+from datetime import date, timedelta
+from types import SimpleNamespace
+
+from tables import cells, deal, drift_rows, run
+
+seen = Counter()  # how often each kind of case came up
+
+
+def rosters(table):
+    """Returns each printed week, as a map from those who work to their shifts."""
+    for row in cells(table):
+        pairs = [(int(name), shift) for shift, cell in enumerate(row[1:])
+                 for name in re.findall(r"P(\d+)", cell)]
+        assert len(dict(pairs)) == len(pairs), "someone works twice"
+        yield dict(pairs)
+
+
+def crew(week, shift):
+    return {person for person, given in week.items() if given == shift}
+
+
+def title(team, shift):
+    return f"S{shift}*" if shift < team.hard else f"S{shift}"
+
+
+def new_team(rng, people, needs, length):
+    team = SimpleNamespace(needs=needs, hard=rng.randint(0, len(needs)))
+    team.shares = deal(rng, people, needs, length)
+    heading, table, *_ = run(needs, team.hard, team.shares).stdout.split("\n\n")
+    team.heading, team.cycle = heading, list(rosters(table))
+    return team
+
+
+def fullest(team, away):
+    """Returns every roster that fills as many places as possible."""
+    found = [{}]
+    for person, own in enumerate(team.shares):
+        found += [{**week, person: shift} for week in found for shift, share in enumerate(own)
+                  if share and person not in away and len(crew(week, shift)) < team.needs[shift]]
+    most = max(map(len, found))
+    return [week for week in found if len(week) == most]
+
+
+def best_covers(team, at, previous, extras, away):
+    usual, following = (team.cycle[week % len(team.cycle)] for week in (at, at + 1))
+    tired = {p for week in (previous, following) for p, shift in week.items() if shift < team.hard}
+
+    def score(week):
+        stand_ins = [(p, shift) for p, shift in week.items() if usual.get(p) != shift]
+        return (len(stand_ins), sum(shift < team.hard and p in tired for p, shift in stand_ins),
+                sum(extras[pair] for pair in stand_ins), sum(p for p, _ in stand_ins))
+
+    ranked = sorted(fullest(team, away), key=score)
+    return [week for week in ranked if score(week) == score(ranked[0])]
+
+
+def paid_back(team, week, usual, extras, away):
+    week = dict(week)
+    for shift in range(len(team.needs)):
+        for giver in sorted(crew(week, shift)):
+            owed = [(extras[p, shift], p) for p in range(len(team.shares))
+                    if extras[p, shift] < 0 and p not in away and p not in week]
+            if usual.get(giver) == shift and extras[giver, shift] > 0 and owed:
+                week[min(owed)[1]] = week.pop(giver)
+                seen["paid back"] += 1
+    return week
+
+
+def run_calendar(team, days, spells):
+    with open("away.csv", "w") as file:
+        file.writelines(f"p{person}, {first}, {last}\n" for person, first, last in spells)
+    options = ["--from", str(days[0]), "--weeks", str(len(days)), "--away", "away.csv"]
+    return run(team.needs, team.hard, team.shares, options)
+
+
+def away_in(day, spells):
+    week = [day + timedelta(n) for n in range(7)]
+    return {person for person, first, last in spells if any(first <= d <= last for d in week)}
+
+
+def refusals(team, days, spells):
+    for day in days:
+        ways = fullest(team, away_in(day, spells))
+        short = [f"S{shift}" for shift, need in enumerate(team.needs)
+                 if any(len(crew(week, shift)) < need for week in ways)]
+        if short:
+            yield f"rota: the week of {day} has too few people for {', '.join(short)}\n"
+
+
+def audit_printout(team, days, spells, output, tries_every_roster):
+    heading, weeks_table, *changes, _, figures = output.split("\n\n")
+    assert heading == team.heading
+    assert [row[0] for row in cells(weeks_table)] == list(map(str, days))
+    weeks, extras, changed = list(rosters(weeks_table)), Counter(), []
+    for at, (day, week, usual) in enumerate(zip(days, weeks, itertools.cycle(team.cycle))):
+        away = away_in(day, spells)
+        assert [len(crew(week, shift)) for shift in range(len(team.needs))] == team.needs
+        assert all(team.shares[p][shift] and p not in away for p, shift in week.items())
+        if tries_every_roster:
+            covers = best_covers(team, at, weeks[at - 1] if at else {}, extras, away)
+            assert week in [paid_back(team, cover, usual, extras, away) for cover in covers], day
+            seen["moved"] += any(usual.get(p, shift) != shift for p, shift in covers[0].items())
+        extras.update(week.items())
+        extras.subtract(usual.items())
+        for shift in range(len(team.needs)):
+            was, now = crew(usual, shift), crew(week, shift)
+            names = [" + ".join(f"P{p}" for p in sorted(some)) for some in (was - now, now - was)]
+            changed += [[str(day), title(team, shift), *names]] if was != now else []
+    assert changes[0] == ("Changes from the cycle:" if changed else "No changes from the cycle.")
+    assert not changed or cells(changes[1]) == changed
+
+    expected = []
+    for person, own in enumerate(team.shares):
+        for _, scope, shifts in drift_rows(person, own, team.hard):
+            share = sum(own[shift] for shift in shifts)
+            worked = [week.get(person) in shifts for week in weeks]
+            leads = [0, *itertools.accumulate(turn - share for turn in worked)]
+            extra = sum(extras[person, shift] for shift in shifts)
+            numbers = map(str, (share, sum(worked), max(leads), -min(leads)))
+            expected.append([f"P{person}", scope, *numbers, f"{extra:+}" if extra else "0"])
+    assert cells(figures) == expected
+    return weeks
+
+
+def draw(rng, team, weeks, rows):
+    """Returns the first day of each week, and some time away in and around them."""
+    start = date(2027, 1, 1) + timedelta(rng.randrange(800))
+    firsts = [start + timedelta(rng.randint(-20, 7 * weeks + 10)) for _ in range(rows)]
+    spells = [(rng.randrange(len(team.shares)), first, first + timedelta(rng.randrange(20)))
+              for first in firsts]
+    return [start + timedelta(7 * week) for week in range(weeks)], spells
+
+
+def audit(rng, team, days, spells):
+    done = run_calendar(team, days, spells)
+    lines = "".join(refusals(team, days, spells))
+    seen["refused" if lines else "filled"] += 1
+    assert (done.returncode, done.stderr) == (int(bool(lines)), lines), done.stderr
+    if lines:
+        assert done.stdout == ""
+        return audit(rng, team, days, spells[1:])  # This ends with a calendar that's barely filled.
+    weeks = audit_printout(team, days, spells, done.stdout, tries_every_roster=True)
+
+    # Neither later time away nor the calendar's length changes an earlier week.
+    kept = rng.randint(1, len(days))
+    sooner = [spell for spell in spells if spell[1] < days[kept - 1] + timedelta(7)]
+    output = run_calendar(team, days[:kept], sooner).stdout
+    assert list(rosters(output.split("\n\n")[1])) == weeks[:kept]
+
+
+def main():
+    rng = random.Random(1)
+    for _ in range(150):
+        needs = [rng.choice([0, 1, 1, 1, 2]) for _ in range(rng.randint(1, 4))]
+        people = max(sum(needs), min(7, sum(needs) + rng.randint(1, 4)))
+        team = new_team(rng, people, needs, rng.randint(1, 12))
+        audit(rng, team, *draw(rng, team, rng.randint(1, 20), rng.randint(0, 16)))
+    assert all(seen[kind] >= 30 for kind in ["filled", "refused", "moved", "paid back"]), seen
+
+    # The longest calendar, for a large team.
+    team = new_team(rng, 200, [3] * 21, 120)
+    days, spells = draw(rng, team, 520, 3_000)
+    done = run_calendar(team, days, spells)
+    assert done.returncode == 0, done.stderr
+    audit_printout(team, days, spells, done.stdout, tries_every_roster=False)
+
+
+main()
