@@ -22,17 +22,12 @@ pub fn by_week(absences: [Absence], people: Size, dates: Period) -> List<List<Bo
     }
   }
 
-  List.filled_by(dates.weeks, week => in_week(absences, people, dates, week))
-}
-
-fn in_week(absences: [Absence], people: Size, dates: Period, week: Size) -> List<Bool> {
-  start = dates.start_of(week).day_number()
-  var is_away = List.filled(people, false)
+  var weeks = List.filled(dates.weeks, List.filled(people, false))
   for absence in absences {
-    if absence.first_day.day_number() < start + 7 and start <= absence.last_day.day_number() {
-      is_away[absence.person] = true
-    }
+    first = max(dates.week_of(absence.first_day), 0)
+    end = min(dates.week_of(absence.last_day) + 1, dates.weeks)
+    for week in first..end { weeks[week][absence.person] = true }
   }
 
-  is_away
+  weeks
 }

@@ -19,3 +19,6 @@ pub fn Period.start_of(self, week: Int) -> Date {
 
   @first_day.plus_days(7 * week) else panic("a period ends by 9999-12-31")
 }
+
+// The week that the day is in, which may be before the first or after the last.
+pub fn Period.week_of(self, day: Date) -> Int { time.days_between(@first_day, day).floor_div(7) }
