@@ -1,6 +1,4 @@
 // Lays the cycle out over dated weeks, covers time away, and pays the cover back.
-//
-// `away` says, for each week and then each person, whether they're away.
 import ./agreement { Agreement }
 import ./cover { Cost }
 import ./drift { Scope }
@@ -8,22 +6,40 @@ import ./period { Period }
 import ./roster { Duty, Roster }
 import ./rota { Rota }
 
+part proofs/calendar
+
 pub type Calendar {
   pub readonly planned: Rota,
   pub readonly dates: Period,
+  pub readonly away: List<List<Bool>>,  // by week, and then by person
   pub readonly weeks: List<Roster>,
 }
+  claim @weeks.size == @dates.weeks and @away.size == @dates.weeks
+  claim can_all_be_filled(@planned.agreed, @away)
+  claim every at, week in @weeks { week.suits(@planned.agreed, @away[at]) }
+  claim every at, week in @weeks { week == next_week(@planned, @weeks[..at], @away[at]) }
 
 // A week that can't be filled, counting from 0, and the shifts that have too few people.
 pub data Shortage { week: Size, shifts: List<Int> }
 
 // These don't depend on the cycle, so a calendar can be refused before that's worked out.
 pub fn shortages(agreed: Agreement, away: [List<Bool>]) -> List<Shortage> {
+  proved require every is_away in away { is_away.size == agreed.people.size }
+  claim every shortage in result {
+    shortage.week < away.size and not roster.can_be_filled(agreed, away[shortage.week])
+  }
+
+  claim every week, is_away in away {
+    roster.can_be_filled(agreed, is_away) or result.any(shortage => shortage.week == week)
+  }
+
   var found = List<Shortage>()
 
   // Any start gives the same answer, and the week before leaves little to fill.
   var start = Roster { duties: List.filled(agreed.people.size, Duty.off) }
   for week, is_away in away {
+    invariant start.keeps_to_shares(agreed) and start.is_within_needs(agreed)
+
     attempt = cover.fill(agreed, is_away, start, (_, _) => Cost {})
     if not attempt.short.is_empty() { found.push(Shortage { week, shifts: attempt.short }) }
     start = attempt.week
@@ -33,29 +49,58 @@ pub fn shortages(agreed: Agreement, away: [List<Bool>]) -> List<Shortage> {
 }
 
 pub fn of(planned: Rota, dates: Period, away: [List<Bool>]) -> Calendar {
+  proved require away.size == dates.weeks and can_all_be_filled(planned.agreed, away)
+  claim result.planned == planned and result.dates == dates and result.away == away
+  claim if every is_away in away { not is_away.has(true) } { is_cycle(planned, result.weeks) }
+
   var weeks = List<Roster>()
   for is_away in away { weeks.push(next_week(planned, weeks, is_away)) }
-  Calendar { planned, dates, weeks }
+  Calendar { planned, dates, away, weeks }
 }
 
 // It isn't told of later time away, so that can't change this week.
 fn next_week(planned: Rota, earlier: [Roster], is_away: [Bool]) -> Roster {
+  proved require is_away.size == planned.agreed.people.size
+  proved require roster.can_be_filled(planned.agreed, is_away)
+  proved require every week in earlier { week.duties.size == planned.agreed.people.size }
+  claim result.suits(planned.agreed, is_away)
+  claim if is_cycle(planned, earlier) and not is_away.has(true) {
+    result == planned.weeks[earlier.size % planned.weeks.size]
+  }
+
   extras = extras_after(planned, earlier)
+  proof facts_of_extras(extras, planned, earlier)
+  proof cycle_keeps_to_shares(planned, earlier.size % planned.weeks.size)
   usual = planned.week(earlier.size)
   attempt = cover.fill(planned.agreed, is_away, usual, (person, duty) => {
     cost_of(planned, earlier, extras, person, duty)
   })
 
-  if not attempt.short.is_empty() { panic("a calendar with a shortage has been refused") }
   paid_back(planned.agreed, attempt.week, usual, extras, is_away)
 }
 
 // Returns, for each person and then each shift, their turns less those that the cycle gave them.
 fn extras_after(planned: Rota, weeks: [Roster]) -> List<List<Int>> {
+  proved require every week in weeks { week.duties.size == planned.agreed.people.size }
+  claim are_extras(result, planned, weeks)
+
   var extras = List.filled(planned.agreed.people.size, List.filled(planned.agreed.shifts.size, 0))
   for at, week in weeks {
+    invariant are_extras(extras, planned, weeks[..at])
+
     usual = planned.week(at)
     for person, duty in week.duties {
+      invariant extras.size == planned.agreed.people.size and every other, row in extras {
+        row.size == planned.agreed.shifts.size and every shift, turns in row {
+          turns == extra(
+            planned,
+            if other < person { weeks[..at + 1] } else { weeks[..at] },
+            other,
+            shift,
+          )
+        }
+      }
+
       if duty == usual.duties[person] { continue }
       if duty is :on(shift) { extras[person][shift] += 1 }
       if usual.duties[person] is :on(shift) { extras[person][shift] -= 1 }
@@ -90,6 +135,11 @@ fn paid_back(
   extras: [List<Int>],
   is_away: [Bool],
 ) -> Roster {
+  proved require week.suits(agreed, is_away) and extras.size == agreed.people.size
+  proved require owes_only_sharers(extras, agreed)
+  claim result.suits(agreed, is_away)
+  claim if are_all_level(extras) { result == old week }
+
   for shift in 0..agreed.shifts.size {
     for giver, duty in usual.duties {
       if not duty.is_on(shift) or week.duties[giver] != duty or extras[giver][shift] <= 0 {
@@ -106,6 +156,13 @@ fn paid_back(
 
 // Of those who are free and are owed the shift, returns the first with the lowest extra.
 fn most_owed(week: Roster, shift: Size, extras: [List<Int>], is_away: [Bool]) -> Int? {
+  claim if result is some(person) {
+    0 <= person < week.duties.size
+      and week.duties[person] == :off
+      and not is_away[person]
+      and extras[person][shift] < 0
+  }
+
   var found: Int? = none, lowest = 0
   for person, duty in week.duties {
     if duty == :off and not is_away[person] and extras[person][shift] < lowest {

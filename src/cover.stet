@@ -6,6 +6,8 @@
 import ./agreement { Agreement }
 import ./roster { Duty, Roster }
 
+part proofs/cover
+
 // What counts against a roster. Each field only matters where those before it are tied.
 pub data Cost { stand_ins: Int = 0, hard_running: Int = 0, extras: Int = 0, positions: Int = 0 }
 
@@ -32,6 +34,13 @@ pub fn fill(
   start: Roster,
   cost: fn(Int, Duty) -> Cost,
 ) -> Attempt {
+  proved require is_away.size == agreed.people.size
+  proved require start.keeps_to_shares(agreed) and start.is_within_needs(agreed)
+  claim result.week.is_allowed(agreed, is_away) and result.week.is_within_needs(agreed)
+  claim if result.short.is_empty() { result.week.suits(agreed, is_away) }
+  claim result.short.is_empty() == roster.can_be_filled(agreed, is_away)
+  claim if start.suits(agreed, is_away) { result.week == start }
+
   var week = Roster {
     duties: List.filled_by(start.duties.size, person => {
       if is_away[person] { Duty.off } else { start.duties[person] }
@@ -40,11 +49,24 @@ pub fn fill(
 
   var is_short = List.filled(agreed.shifts.size, false)
   for at, shift in agreed.shifts {
+    invariant week.is_allowed(agreed, is_away) and week.is_within_needs(agreed)
+    invariant if start.suits(agreed, is_away) { week == start }
+    invariant is_short.size == agreed.shifts.size
+    invariant every done in 0..at {
+      is_short[done] or week.staff(done) == agreed.shifts[done].need
+    }
+
+    invariant if is_short.has(true) { not roster.can_be_filled(agreed, is_away) }
+
     while week.duties.count(duty => duty.is_on(at)) < shift.need {
       chains = cheapest_chains(agreed, is_away, week, at, cost)
       if chains.last() is some(some(complete)) {
         week = complete.week
       } else {
+        prove every other: Roster { not other.suits(agreed, is_away) } by {
+          no_roster_suits(agreed, is_away, week, at, chains, other)
+        }
+
         // The empty place can be passed to these shifts, and no later chain goes through them.
         for other, edit flag in is_short { flag = flag or chains[other] is not none }
         break
@@ -68,14 +90,40 @@ fn cheapest_chains(
   short: Size,
   cost: fn(Int, Duty) -> Cost,
 ) -> List<Chain?> {
+  proved require week.is_allowed(agreed, is_away) and short < agreed.shifts.size
+  claim are_sound(result, agreed, is_away, week, short)
+  claim every shift in 0..agreed.shifts.size {
+    if is_reached(result, shift) {
+      is_explored(result, agreed, is_away, week, shift, week.duties.size)
+    }
+  }
+
   off = agreed.shifts.size
   var chains = List<Chain?>.filled(off + 1, none), waiting: List<Int> = [short]
   chains[short] = Chain { week, cost: Cost {} }
   while not waiting.is_empty() {
+    invariant are_sound(chains, agreed, is_away, week, short)
+    invariant every other in waiting { 0 <= other < off }
+    invariant every other in 0..off {
+      if is_reached(chains, other) and not waiting.has(other) {
+        is_explored(chains, agreed, is_away, week, other, week.duties.size)
+      }
+    }
+
     shift = waiting.remove(0)
     chain = copy chains[shift] else panic("a shift waits once it has a chain")
     taken = Duty.on(u32(shift))
     for person, given_up in chain.week.duties {
+      invariant are_sound(chains, agreed, is_away, week, short)
+      invariant leaves_others(week, chain.week, chains)
+      invariant every other in waiting { 0 <= other < off }
+      invariant is_explored(chains, agreed, is_away, week, shift, person)
+      invariant every other in 0..off {
+        if other != shift and is_reached(chains, other) and not waiting.has(other) {
+          is_explored(chains, agreed, is_away, week, other, week.duties.size)
+        }
+      }
+
       if is_away[person] or agreed.people[person].shares[shift].turns == 0 { continue }
       vacated = if given_up is :on(other) { Int(other) } else { off }
       total = chain.cost.plus(cost(person, taken)).plus(cost(person, given_up), times: -1)

@@ -16,6 +16,7 @@ pub fn Period.of(first_day: Date, weeks: Length) -> Period? {
 // Weeks are numbered from 0.
 pub fn Period.start_of(self, week: Int) -> Date {
   require 0 <= week < @weeks
+  claim result.day_number() == @first_day.day_number() + 7 * week
 
   @first_day.plus_days(7 * week) else panic("a period ends by 9999-12-31")
 }

@@ -95,6 +95,8 @@ fn names_where(agreed: Agreement, is_listed: fn(Int) -> Bool) -> Text {
 }
 
 fn drift_table(planned: Rota, weeks: [Roster], shows_extra: Bool = false) -> Text {
+  proved require every week in weeks { week.is_complete(planned.agreed) }
+
   var rows: List<List<Text>> = [["Person", "Shift", "Share", "Turns", "Ahead", "Behind"]]
   if shows_extra { rows[0].push("Extra") }
   length = planned.weeks.size

@@ -23,6 +23,48 @@ pub spec fn Roster.is_complete(self, agreed: Agreement) -> Bool {
     }
 }
 
+pub spec fn Roster.staff(self, shift: Int) -> Int {
+  @duties.count(duty => duty is :on(given) and given == shift)
+}
+
+// No shift has too many people, though some may have too few.
+pub spec fn Roster.is_within_needs(self, agreed: Agreement) -> Bool {
+  every at, shift in agreed.shifts { @staff(at) <= shift.need }
+}
+
+pub spec fn has_share(agreed: Agreement, person: Int, shift: Int) -> Bool {
+  agreed.people.get(person) is some(volunteer)
+    and volunteer.shares.get(shift) is some(share)
+    and share.turns > 0
+}
+
+pub spec fn may_work(agreed: Agreement, is_away: [Bool], person: Int, shift: Int) -> Bool {
+  is_away.get(person) is some(false) and has_share(agreed, person, shift)
+}
+
+// Nobody works a shift that they have no share of.
+pub spec fn Roster.keeps_to_shares(self, agreed: Agreement) -> Bool {
+  @duties.size == agreed.people.size and every person, duty in @duties {
+    if duty is :on(shift) { has_share(agreed, person, shift) }
+  }
+}
+
+// Nor does anybody work while they're away.
+pub spec fn Roster.is_allowed(self, agreed: Agreement, is_away: [Bool]) -> Bool {
+  @duties.size == agreed.people.size and every person, duty in @duties {
+    if duty is :on(shift) { may_work(agreed, is_away, person, shift) }
+  }
+}
+
+// The rule for a week of a calendar.
+pub spec fn Roster.suits(self, agreed: Agreement, is_away: [Bool]) -> Bool {
+  @is_complete(agreed) and @is_allowed(agreed, is_away)
+}
+
+pub spec fn can_be_filled(agreed: Agreement, is_away: [Bool]) -> Bool {
+  any week: Roster { week.suits(agreed, is_away) }
+}
+
 // Everyone works exactly their share of each shift.
 pub spec fn gives_shares(agreed: Agreement, cycle: [Roster]) -> Bool {
   every person, volunteer in agreed.people {

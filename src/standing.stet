@@ -61,6 +61,7 @@ pub spec fn Standing.is_true_of(self, planned: Rota, weeks: [Roster]) -> Bool {
 
 // Returns the rows of the printed table, measured over the given weeks.
 pub fn all(planned: Rota, weeks: [Roster]) -> List<Standing> {
+  proved require every week in weeks { week.is_complete(planned.agreed) }
   claim every row in result { row.is_true_of(planned, weeks) }
   claim every person, volunteer in planned.agreed.people {
     every shift, share in volunteer.shares {
@@ -88,6 +89,7 @@ pub fn all(planned: Rota, weeks: [Roster]) -> List<Standing> {
 
 fn of(planned: Rota, weeks: [Roster], person: Size, scope: Scope) -> Standing {
   require person < planned.agreed.people.size
+  proved require every week in weeks { week.is_complete(planned.agreed) }
   claim result.person == person and result.scope == scope
   claim result.is_true_of(planned, weeks)
 
