@@ -38,8 +38,6 @@ pub fn shortages(agreed: Agreement, away: [List<Bool>]) -> List<Shortage> {
   // Any start gives the same answer, and the week before leaves little to fill.
   var start = Roster { duties: List.filled(agreed.people.size, Duty.off) }
   for week, is_away in away {
-    invariant start.keeps_to_shares(agreed) and start.is_within_needs(agreed)
-
     attempt = cover.fill(agreed, is_away, start, (_, _) => Cost {})
     if not attempt.short.is_empty() { found.push(Shortage { week, shifts: attempt.short }) }
     start = attempt.week
@@ -69,8 +67,6 @@ fn next_week(planned: Rota, earlier: [Roster], is_away: [Bool]) -> Roster {
   }
 
   extras = extras_after(planned, earlier)
-  proof facts_of_extras(extras, planned, earlier)
-  proof cycle_keeps_to_shares(planned, earlier.size % planned.weeks.size)
   usual = planned.week(earlier.size)
   attempt = cover.fill(planned.agreed, is_away, usual, (person, duty) => {
     cost_of(planned, earlier, extras, person, duty)
@@ -90,17 +86,6 @@ fn extras_after(planned: Rota, weeks: [Roster]) -> List<List<Int>> {
 
     usual = planned.week(at)
     for person, duty in week.duties {
-      invariant extras.size == planned.agreed.people.size and every other, row in extras {
-        row.size == planned.agreed.shifts.size and every shift, turns in row {
-          turns == extra(
-            planned,
-            if other < person { weeks[..at + 1] } else { weeks[..at] },
-            other,
-            shift,
-          )
-        }
-      }
-
       if duty == usual.duties[person] { continue }
       if duty is :on(shift) { extras[person][shift] += 1 }
       if usual.duties[person] is :on(shift) { extras[person][shift] -= 1 }

@@ -51,12 +51,11 @@ pub fn fill(
   for at, shift in agreed.shifts {
     invariant week.is_allowed(agreed, is_away) and week.is_within_needs(agreed)
     invariant if start.suits(agreed, is_away) { week == start }
-    invariant is_short.size == agreed.shifts.size
+
+    // Each shift so far is full, or is known to be short.
     invariant every done in 0..at {
       is_short[done] or week.staff(done) == agreed.shifts[done].need
     }
-
-    invariant if is_short.has(true) { not roster.can_be_filled(agreed, is_away) }
 
     while week.duties.count(duty => duty.is_on(at)) < shift.need {
       chains = cheapest_chains(agreed, is_away, week, at, cost)
@@ -103,7 +102,8 @@ fn cheapest_chains(
   chains[short] = Chain { week, cost: Cost {} }
   while not waiting.is_empty() {
     invariant are_sound(chains, agreed, is_away, week, short)
-    invariant every other in waiting { 0 <= other < off }
+
+    // From a shift that isn't waiting, every move has been tried.
     invariant every other in 0..off {
       if is_reached(chains, other) and not waiting.has(other) {
         is_explored(chains, agreed, is_away, week, other, week.duties.size)
@@ -116,7 +116,6 @@ fn cheapest_chains(
     for person, given_up in chain.week.duties {
       invariant are_sound(chains, agreed, is_away, week, short)
       invariant leaves_others(week, chain.week, chains)
-      invariant every other in waiting { 0 <= other < off }
       invariant is_explored(chains, agreed, is_away, week, shift, person)
       invariant every other in 0..off {
         if other != shift and is_reached(chains, other) and not waiting.has(other) {

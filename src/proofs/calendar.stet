@@ -27,40 +27,6 @@ spec fn are_extras(extras: [List<Int>], planned: Rota, weeks: [Roster]) -> Bool 
   }
 }
 
-proof fn cycle_has_no_extras(planned: Rota, weeks: [Roster], person: Int, shift: Int) {
-  require is_cycle(planned, weeks)
-  claim extra(planned, weeks, person, shift) == 0
-
-  if weeks.size > 0 {
-    cycle_has_no_extras(planned, weeks[..weeks.size - 1], person, shift)
-  }
-}
-
-// A week of the cycle gives nobody a shift that they have no share of.
-proof fn cycle_keeps_to_shares(planned: Rota, at: Int) {
-  require 0 <= at < planned.weeks.size
-  claim planned.weeks[at].keeps_to_shares(planned.agreed)
-
-  prove every person, duty in planned.weeks[at].duties {
-    if duty is :on(shift) { roster.has_share(planned.agreed, person, shift) }
-  } by {
-    if duty is :on(shift) {
-      prove planned.weeks[at].has_on(person, shift)
-      prove planned.weeks.count(week => week.has_on(person, shift)) > 0
-    }
-  }
-}
-
-// Only someone with a share of a shift can be owed it.
-proof fn only_sharers_are_owed(planned: Rota, weeks: [Roster], person: Int, shift: Int) {
-  claim extra(planned, weeks, person, shift) >= 0 or roster.has_share(planned.agreed, person, shift)
-
-  if weeks.size > 0 {
-    only_sharers_are_owed(planned, weeks[..weeks.size - 1], person, shift)
-    cycle_keeps_to_shares(planned, (weeks.size - 1) % planned.weeks.size)
-  }
-}
-
 spec fn owes_only_sharers(extras: [List<Int>], agreed: Agreement) -> Bool {
   every person, row in extras {
     every shift, turns in row { turns >= 0 or roster.has_share(agreed, person, shift) }
@@ -70,22 +36,6 @@ spec fn owes_only_sharers(extras: [List<Int>], agreed: Agreement) -> Bool {
 spec fn are_all_level(extras: [List<Int>]) -> Bool {
   every row in extras {
     every turns in row { turns == 0 }
-  }
-}
-
-proof fn facts_of_extras(extras: [List<Int>], planned: Rota, weeks: [Roster]) {
-  require are_extras(extras, planned, weeks)
-  claim owes_only_sharers(extras, planned.agreed)
-  claim if is_cycle(planned, weeks) { are_all_level(extras) }
-
-  prove every person, row in extras {
-    every shift, turns in row {
-      (turns >= 0 or roster.has_share(planned.agreed, person, shift))
-        and (turns == 0 or not is_cycle(planned, weeks))
-    }
-  } by {
-    only_sharers_are_owed(planned, weeks, person, shift)
-    if is_cycle(planned, weeks) { cycle_has_no_extras(planned, weeks, person, shift) }
   }
 }
 

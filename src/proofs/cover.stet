@@ -61,7 +61,7 @@ spec fn is_on_one_of(duty: Duty, chains: [Chain?], shifts: Int) -> Bool {
   duty is :on(shift) and shift < shifts and is_reached(chains, shift)
 }
 
-// Compares two complete or partial rosters on the reached shifts among the first `shifts`.
+// `week` has fewer people than `full` on the reached shifts, counting up to `shifts` of them.
 proof fn fewer_on_reached(week: Roster, full: Roster, chains: [Chain?], short: Int, shifts: Int) {
   require shifts >= 0, every shift in 0..shifts { week.staff(shift) <= full.staff(shift) }
   require is_reached(chains, short), week.staff(short) < full.staff(short)
