@@ -1,7 +1,8 @@
 # rota
 
 Turns agreed shares of shifts into the shortest cycle of weekly rosters, with each person's hard
-shifts spread out. It prints the cycle, and how far ahead or behind each person ever gets.
+shifts spread out. It prints the cycle, and how far ahead or behind each person ever gets. It can
+also put the cycle on a calendar, and cover time away.
 
     stet build
     tmp/main examples/helpline.csv
@@ -83,6 +84,66 @@ over the full 100,000 weeks, 8 people took 4 s and 50 MB, and 30 people took 40 
 A refusal takes no noticeable time, unless thousands of people have different fractions in the
 billions: adding up 10,000 of those took half a second, and 30,000 took 4 s.
 
+## The calendar
+
+    tmp/main examples/helpline.csv --from 2027-01-04 --weeks 5 --away examples/away.csv
+
+`--from` and `--weeks` go together, and print 1 to 520 dated weeks of the cycle, repeated as needed.
+Week 1 starts on that date, whatever its weekday. Every calendar starts at week 1 of the cycle with
+nobody owed anything, so to carry one on, keep its `--from` and time away, and raise `--weeks`.
+
+`--away` can be left out. Its file has no heading, and uses the table's separator. A row has a name,
+a first day and perhaps a last day, and that person is away for each week with any of those days.
+
+    Ben, 2027-01-04, 2027-01-06
+    Cat, 2027-01-16, 2027-01-19
+
+Weeks are settled in order. A person's *extra* of a shift is their turns of it in earlier weeks, less
+those that the cycle gave them. Whoever is away comes off, and the week is filled again from those
+who have a share of each shift, moving people between shifts if need be. The choice goes by:
+
+1. the fewest stand-ins, who are people on a shift that the cycle didn't give them that week
+2. the fewest stand-ins on a hard shift who worked one the week before, or have one in the cycle's
+   next week
+3. the lowest total of the stand-ins' extras of the shifts that they take
+4. the lowest total of their positions in the table
+
+Then cover is paid back, going through the shifts and their people in table order. Someone who isn't
+a stand-in, and whose extra of their shift is above 0, hands it to whoever is free and has the lowest
+extra of it below 0, or the first of those in the table. That can put hard shifts two weeks running.
+
+    Week of     Friday night*  Saturday night*  Sunday
+    2027-01-04  Cat            Dev              Ann + Eve
+    2027-01-11  Eve            Ben              Ann + Dev
+    2027-01-18  Ann            Ben              Dev + Eve
+    2027-01-25  Cat            Dev              Ann + Ben
+    2027-02-01  Ben            Eve              Cat + Dev
+
+    Changes from the cycle:
+
+    Week of     Shift            Off  On
+    2027-01-04  Friday night*    Ben  Cat
+    2027-01-11  Saturday night*  Cat  Ben
+    2027-01-11  Sunday           Ben  Ann
+    2027-01-18  Sunday           Cat  Dev
+    2027-02-01  Sunday           Ann  Cat
+
+    ...
+    Person  Shift            Share  Turns  Ahead  Behind  Extra
+    Ben     Friday night*      1/3      1      0     4/3     -1
+    Ben     Saturday night*    1/6      2    3/2     1/6     +1
+    ...
+
+The figures are measured over the calendar, and `Extra` is the extra at its end, so Ben still owes a
+Friday night. A calendar is refused, with exit code 1, for the table's faults, then for the away
+file's first bad row, and then for each week that can't be filled. That line names every shift that
+could be the one left short:
+
+    rota: the week of 2027-01-11 has too few people for Fri, Sat
+
+The whole cycle is worked out first, however short the calendar. Over 520 weeks, cover added little
+to that for 200 people with 10,000 spells away, and 20 s for 1,000 people with 50,000.
+
 ## How sure it is
 
 **Proved,** for any shares once they've been read, and up to the point where they're put into words:
@@ -102,6 +163,13 @@ billions: adding up 10,000 of those took half a second, and 30,000 took 4 s.
 - Every share above 0 has a row of figures. In each row, the turns are what the person's agreed
   shares come to. Counting their weeks in the rota against those shares, they never get further
   ahead or behind than the row says, they reach both figures, and they end the cycle level.
+- In a calendar, every shift has exactly the people that it needs, and nobody works twice in a week,
+  on a shift that they have no share of, or in a week that includes a day of their time away.
+- A week is refused if no such roster exists, and only then.
+- Two calendars of one cycle, with the same people away up to some week, are the same up to that
+  week. With nobody away, the calendar is the cycle.
+- A calendar's turns, and its figures for ahead and behind, are true of its weeks in the same way as
+  the cycle's, though they needn't end level.
 
 **Where the proofs stop.** They show that a run which finishes has the right answer, but not that
 every run finishes:
@@ -113,6 +181,7 @@ every run finishes:
   such as its scoring, is only tested not to, and so are finding the cycle's length, adding up the
   shares, the last check and measuring the figures. Their indexes and arithmetic are checked as they
   run.
+- That covering a week and paying back end and don't panic is only tested.
 - A very large team over a long cycle can run out of memory.
 
 **Only tested:**
@@ -121,6 +190,9 @@ every run finishes:
 - Printing the rota, the figures, and a refusal's lines and the totals in them. So is which rows of
   totals a person gets, and when a long cycle gets a note. test/audit.py, which needs Python, checks
   the printout against the rules with arithmetic of its own.
+- Reading the options and the away file, which of the possible rosters is chosen as cover, who is
+  paid back, which shifts a refused week names, and printing the calendar, its changes and its
+  `Extra` column. test/cover.py checks random calendars against a model that tries every roster.
 - The spread. A search spaces each person's hard shifts evenly and avoids two weeks running, even
   where the cycle starts again. It gives less weight to spacing the other shifts. It may miss the
   best order, and some shares leave no way to space everyone evenly. test/spread.py measures the
