@@ -98,9 +98,9 @@ a first day and perhaps a last day, and that person is away for each week with a
     Ben, 2027-01-04, 2027-01-06
     Cat, 2027-01-16, 2027-01-19
 
-Weeks are settled in order. A person's *extra* of a shift is their turns of it in earlier weeks, less
-those that the cycle gave them. Whoever is away comes off, and the week is filled again from those
-who have a share of each shift, moving people between shifts if need be. The choice goes by:
+Weeks are settled in order. A person's *extra* of a shift is their turns of it in earlier weeks,
+less those that the cycle gave them. Whoever is away comes off, and the week is filled again from
+those who have a share of each shift, moving people between shifts if need be. The choice goes by:
 
 1. the fewest stand-ins, who are people on a shift that the cycle didn't give them that week
 2. the fewest stand-ins on a hard shift who worked one the week before, or have one in the cycle's
@@ -109,8 +109,9 @@ who have a share of each shift, moving people between shifts if need be. The cho
 4. the lowest total of their positions in the table
 
 Then cover is paid back, going through the shifts and their people in table order. Someone who isn't
-a stand-in, and whose extra of their shift is above 0, hands it to whoever is free and has the lowest
-extra of it below 0, or the first of those in the table. That can put hard shifts two weeks running.
+a stand-in, and whose extra of their shift is above 0, hands it to whoever is free and has the
+lowest extra of it below 0. A tie goes to the first in the table. Paying back outranks the spread,
+so it can give someone hard shifts two weeks running.
 
     Week of     Friday night*  Saturday night*  Sunday
     2027-01-04  Cat            Dev              Ann + Eve
