@@ -1,7 +1,14 @@
 # Notes
 
 ## Open questions about the spec
-None.
+The ticket says that a named stand-in takes the shift, but that can break rules 8 and 9, which come
+first. Are these the answers that the owner wants?
+- In a week when the stand-in is away too, has no share of the shift, or already has a place on that
+  same shift, the name is passed over and cover is chosen as usual. So it is if the week couldn't be
+  filled with them there. Nothing is refused or noted, and the changes show who covers instead.
+- If a week's names can't all be kept, as when two people name one stand-in, as many as possible
+  are. Earlier rows win a tie: the week's usable names are numbered in the file's order, and those
+  with the lowest total are kept. The four rules of cover settle what's left.
 
 ## Rules that must always hold
 1. Over one cycle, I work exactly my agreed share of each shift. A calendar may end with turns owed.
@@ -17,6 +24,9 @@ None.
    shift that I have no share of.
 9. A week of a calendar is refused only if no such roster exists.
 10. Time away never changes an earlier week, and with nobody away the calendar is the cycle.
+11. If the away file names no stand-in, the four rules of cover and paying back alone settle the
+    calendar.
+12. My turn as a named stand-in is counted, and paid back, like any other cover.
 
 ## Other rules
 - A share is a fraction of the weeks: "half of the Sundays" is one Sunday in two, however many
@@ -56,6 +66,8 @@ None.
   character, and for the first bad cell in that row. A row outside the calendar is checked too.
 - Days are written as 2027-01-04, and in no other way. Blank cells at the end of a row don't count,
   so a blank last day means one day away. An empty away file means that nobody is away.
+- A named stand-in who has another shift that week leaves it, and it's covered like any empty place.
+- Only the first row that names a stand-in for me in a week counts, even if that name is passed over.
 - In choosing cover, week 1 has no previous week. The cycle's next week counts even if it's past the
   calendar's end, or the stand-in will be away for it.
 - Someone who hands a shift over is free to be paid back on a later shift of the same week.
