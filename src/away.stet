@@ -1,15 +1,20 @@
-// Who is away, and for which weeks.
+// Who is away, for which weeks, and who has agreed to stand in.
 import time { Date }
 import ./period { Period }
 
-// `person` is a position in the table. Both days are included.
-pub data Absence { person: Size, first_day: Date, last_day: Date }
+// `person` and `stand_in` are positions in the table. Both days are included.
+pub data Absence { person: Size, first_day: Date, last_day: Date, stand_in: Size? = none }
   where first_day.day_number() <= last_day.day_number()
 
 // Whether one of the seven days of the week, counting from 0, is one of the days away.
 pub spec fn Absence.touches(self, dates: Period, week: Int) -> Bool {
   start = dates.first_day.day_number() + 7 * week
   any day in start..start + 7 { @first_day.day_number() <= day <= @last_day.day_number() }
+}
+
+// Returns the first week that it touches, and the one after the last.
+fn Absence.weeks_in(self, dates: Period) -> (Int, Int) {
+  (max(dates.week_of(@first_day), 0), min(dates.week_of(@last_day) + 1, dates.weeks))
 }
 
 // Returns, for each week and then each person, whether they're away for any of it.
@@ -24,9 +29,46 @@ pub fn by_week(absences: [Absence], people: Size, dates: Period) -> List<List<Bo
 
   var weeks = List.filled(dates.weeks, List.filled(people, false))
   for absence in absences {
-    first = max(dates.week_of(absence.first_day), 0)
-    end = min(dates.week_of(absence.last_day) + 1, dates.weeks)
+    (first, end) = absence.weeks_in(dates)
     for week in first..end { weeks[week][absence.person] = true }
+  }
+
+  weeks
+}
+
+// `stand_in` has agreed to take whatever shift the cycle gives `person` in some week.
+pub data Arrangement { person: Size, stand_in: Size }
+
+// Of the rows that touch the week and name a stand-in, each person's first, in the file's order.
+spec fn arranged_in(absences: [Absence], dates: Period, week: Int) -> [Arrangement] {
+  last = absences.last() else return []
+  earlier = arranged_in(absences[..absences.size - 1], dates, week)
+  stand_in = last.stand_in else return earlier
+  if last.touches(dates, week) and not earlier.any(other => other.person == last.person) {
+    earlier + [Arrangement { person: last.person, stand_in }]
+  } else {
+    earlier
+  }
+}
+
+pub fn arrangements_by_week(
+  absences: [Absence],
+  people: Size,
+  dates: Period,
+) -> List<List<Arrangement>> {
+  claim result.size == dates.weeks
+  claim every week, arranged in result { arranged == arranged_in(absences, dates, week) }
+
+  var weeks = List.filled(dates.weeks, List<Arrangement>())
+  var has_named = List.filled(dates.weeks, List.filled(people, false))
+  for absence in absences {
+    stand_in = absence.stand_in else continue
+    (first, end) = absence.weeks_in(dates)
+    for week in first..end {
+      if has_named[week][absence.person] { continue }
+      has_named[week][absence.person] = true
+      weeks[week].push(Arrangement { person: absence.person, stand_in })
+    }
   }
 
   weeks

@@ -25,3 +25,28 @@ test "time away can overlap, come in any order, or fall outside the calendar" {
   expect weeks_away([("2026-12-01", "2027-01-06"), ("2027-02-02", "2027-03-01")]) == "x--x"
   expect weeks_away([("0000-01-01", "9999-12-31")]) == "xxxx"
 }
+
+// A row is a person, their first and last days in January 2027, and their stand-in. Returns the
+// pairs of person and stand-in for each of the three weeks from the 4th.
+fn pairs_by_week(rows: [(Size, Str, Str, Size?)]) -> List<List<(Int, Int)>> {
+  absences = rows.map(((person, first, last, stand_in)) => {
+    Absence { person, first_day: day("2027-01-{first}"), last_day: day("2027-01-{last}"), stand_in }
+  })
+
+  weeks = arrangements_by_week(absences, 4, period_of("2027-01-04", 3))
+  weeks.map(arranged => arranged.map(pair => (Int(pair.person), Int(pair.stand_in))))
+}
+
+test "in each week, only the first row that names a stand-in for a person counts" {
+  expect pairs_by_week([(0, "16", "16", 1), (0, "01", "31", 2)]) == [[(0, 2)], [(0, 1)], [(0, 2)]]
+}
+
+test "a row that names nobody cancels no name, and one outside the calendar does nothing" {
+  expect pairs_by_week([(0, "04", "11", none), (0, "05", "05", 1), (0, "06", "06", none)])
+    == [[(0, 1)], [], []]
+  expect pairs_by_week([(0, "01", "03", 1), (0, "25", "31", 2)]) == [[], [], []]
+}
+
+test "a week's arrangements are in the file's order" {
+  expect pairs_by_week([(3, "10", "11", 1), (0, "04", "04", 1)]) == [[(3, 1), (0, 1)], [(3, 1)], []]
+}
