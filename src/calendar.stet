@@ -1,5 +1,6 @@
 // Lays the cycle out over dated weeks, covers time away, and pays the cover back.
 import ./agreement { Agreement }
+import ./away { Arrangement }
 import ./cover { Cost }
 import ./drift { Scope }
 import ./period { Period }
@@ -11,13 +12,18 @@ part proofs/calendar
 pub type Calendar {
   pub readonly planned: Rota,
   pub readonly dates: Period,
-  pub readonly away: List<List<Bool>>,  // by week, and then by person
+  pub readonly away: List<List<Bool>>,             // by week, and then by person
+  pub readonly arranged: List<List<Arrangement>>,  // by week, and then in the file's order
   pub readonly weeks: List<Roster>,
 }
-  claim @weeks.size == @dates.weeks and @away.size == @dates.weeks
+  claim @weeks.size == @dates.weeks
+    and @away.size == @dates.weeks
+    and @arranged.size == @dates.weeks
   claim can_all_be_filled(@planned.agreed, @away)
   claim every at, week in @weeks { week.suits(@planned.agreed, @away[at]) }
-  claim every at, week in @weeks { week == next_week(@planned, @weeks[..at], @away[at]) }
+  claim every at, week in @weeks {
+    week == next_week(@planned, @weeks[..at], @away[at], @arranged[at])
+  }
 
 // A week that can't be filled, counting from 0, and the shifts that have too few people.
 pub data Shortage { week: Size, shifts: List<Int> }
@@ -46,18 +52,25 @@ pub fn shortages(agreed: Agreement, away: [List<Bool>]) -> List<Shortage> {
   found
 }
 
-pub fn of(planned: Rota, dates: Period, away: [List<Bool>]) -> Calendar {
+pub fn of(
+  planned: Rota,
+  dates: Period,
+  away: [List<Bool>],
+  arranged: [List<Arrangement>],
+) -> Calendar {
   proved require away.size == dates.weeks and can_all_be_filled(planned.agreed, away)
+  proved require arranged.size == dates.weeks
   claim result.planned == planned and result.dates == dates and result.away == away
+  claim result.arranged == arranged
   claim if every is_away in away { not is_away.has(true) } { is_cycle(planned, result.weeks) }
 
   var weeks = List<Roster>()
-  for is_away in away { weeks.push(next_week(planned, weeks, is_away)) }
-  Calendar { planned, dates, away, weeks }
+  for at, is_away in away { weeks.push(next_week(planned, weeks, is_away, arranged[at])) }
+  Calendar { planned, dates, away, arranged, weeks }
 }
 
 // It isn't told of later time away, so that can't change this week.
-fn next_week(planned: Rota, earlier: [Roster], is_away: [Bool]) -> Roster {
+fn next_week(planned: Rota, earlier: [Roster], is_away: [Bool], arranged: [Arrangement]) -> Roster {
   proved require is_away.size == planned.agreed.people.size
   proved require roster.can_be_filled(planned.agreed, is_away)
   proved require every week in earlier { week.duties.size == planned.agreed.people.size }
@@ -68,11 +81,45 @@ fn next_week(planned: Rota, earlier: [Roster], is_away: [Bool]) -> Roster {
 
   extras = extras_after(planned, earlier)
   usual = planned.week(earlier.size)
-  attempt = cover.fill(planned.agreed, is_away, usual, (person, duty) => {
-    cost_of(planned, earlier, extras, person, duty)
+  usable = arranged.filter(pair => is_usable(pair, planned.agreed, usual, is_away))
+  ranks = ranks_of(usable, usual)
+
+  // A name only makes a duty cheaper, so it gives way if the week can't be filled with it.
+  attempt = cover.fill(planned.agreed, is_away, with_stand_ins(usual, usable), (person, duty) => {
+    cost = cost_of(planned, earlier, extras, person, duty)
+    rank = ranks.get((person, duty)) else return cost
+    Cost { ..cost, named: -1, named_ranks: rank }
   })
 
   paid_back(planned.agreed, attempt.week, usual, extras, is_away)
+}
+
+// A stand-in who is already on the shift can't take a second place on it.
+fn is_usable(pair: Arrangement, agreed: Agreement, usual: Roster, is_away: [Bool]) -> Bool {
+  usual.duties[pair.person] is :on(shift)
+    and is_away[pair.person]
+    and not is_away[pair.stand_in]
+    and agreed.people[pair.stand_in].shares[shift].turns > 0
+    and not usual.duties[pair.stand_in].is_on(shift)
+}
+
+// Maps a stand-in and a duty that they're named for to the position of the first such arrangement.
+fn ranks_of(usable: [Arrangement], usual: Roster) -> Map<(Int, Duty), Int> {
+  var ranks = Map<(Int, Duty), Int>()
+  for rank, pair in reverse usable { ranks[(pair.stand_in, usual.duties[pair.person])] = rank }
+  ranks
+}
+
+// Moves each stand-in to the first shift that they're named for, which is their cheapest duty.
+fn with_stand_ins(usual: Roster, usable: [Arrangement]) -> Roster {
+  var week = usual
+  for pair in usable {
+    if week.duties[pair.stand_in] != usual.duties[pair.stand_in] { continue }
+    week.duties[pair.stand_in] = :off
+    week.duties.swap(pair.person, pair.stand_in)
+  }
+
+  week
 }
 
 // Returns, for each person and then each shift, their turns less those that the cycle gave them.

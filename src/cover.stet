@@ -9,12 +9,21 @@ import ./roster { Duty, Roster }
 part proofs/cover
 
 // What counts against a roster. Each field only matters where those before it are tied.
-pub data Cost { stand_ins: Int = 0, hard_running: Int = 0, extras: Int = 0, positions: Int = 0 }
+pub data Cost {
+  named: Int = 0,  // less 1 for each person on a shift that they were named for
+  named_ranks: Int = 0,
+  stand_ins: Int = 0,
+  hard_running: Int = 0,
+  extras: Int = 0,
+  positions: Int = 0,
+}
 
 pub Cost is Ordered
 
 fn Cost.plus(self, other: Cost, times: Int = 1) -> Cost {
   Cost {
+    named: @named + times * other.named,
+    named_ranks: @named_ranks + times * other.named_ranks,
     stand_ins: @stand_ins + times * other.stand_ins,
     hard_running: @hard_running + times * other.hard_running,
     extras: @extras + times * other.extras,
@@ -26,8 +35,8 @@ fn Cost.plus(self, other: Cost, times: Int = 1) -> Cost {
 // in any roster that does.
 pub data Attempt { week: Roster, short: List<Int> }
 
-// `cost` is given a person and a duty. For the result to be the cheapest, their duty in `start` and
-// a week off have to cost nothing, and no other duty can cost less.
+// `cost` is given a person and a duty. For the result to be the cheapest, no duty of theirs, not
+// even a week off, can cost less than the one in `start`.
 pub fn fill(
   agreed: Agreement,
   is_away: [Bool],

@@ -98,7 +98,8 @@ fn printout_for(agreed: Agreement, table: Str, request: Request?) -> Text {
   }
 
   warn_if_long(length)
-  report.of_calendar(calendar.of(rota.plan(agreed), wanted.dates, weeks_away))
+  arranged = away.arrangements_by_week(absences, agreed.people.size, wanted.dates)
+  report.of_calendar(calendar.of(rota.plan(agreed), wanted.dates, weeks_away, arranged))
 }
 
 fn read_request(dates: Period, away_file: cli.File?) -> Request {

@@ -39,10 +39,11 @@ spec fn are_all_level(extras: [List<Int>]) -> Bool {
   }
 }
 
-// Two calendars with the same time away in their first `end` weeks are the same in those weeks.
+// Two calendars with the same time away and named stand-ins in their first `end` weeks are the same
+// in those weeks.
 pub proof fn later_time_away_changes_no_week(one: Calendar, other: Calendar, end: Int) {
   require one.planned == other.planned, 0 <= end <= min(one.weeks.size, other.weeks.size)
-  require one.away[..end] == other.away[..end]
+  require one.away[..end] == other.away[..end], one.arranged[..end] == other.arranged[..end]
   claim one.weeks[..end] == other.weeks[..end]
 
   if end > 0 { later_time_away_changes_no_week(one, other, end - 1) }
