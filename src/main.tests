@@ -481,3 +481,193 @@ test "a calendar can end with turns owed" with scenarios {
     expect run_calendar(table, away, 8) == CommandResult { stdout }
   })
 }
+
+const quarters = "name,Fri\nneeds,1\nhard,yes\nAnn,1/4\nBen,1/4\nCat,1/4\nDev,1/4\n"
+
+test "a named stand-in takes the shift, and is paid back" with scenarios {
+  with_tool(() => {
+    away = "Ann, 2027-01-11, , ben\n"
+    stdout = """
+        The shortest cycle is 4 weeks. Hard shifts are marked *.
+
+        Week of     Fri*
+        2027-01-04  Dev
+        2027-01-11  Ben
+        2027-01-18  Ann
+        2027-01-25  Cat
+        2027-02-01  Dev
+        2027-02-08  Ann
+        2027-02-15  Ben
+        2027-02-22  Cat
+
+        Changes from the cycle:
+
+        Week of     Shift  Off  On
+        2027-01-11  Fri*   Ann  Ben
+        2027-01-18  Fri*   Ben  Ann
+
+        How far ahead of or behind their share each person ever gets, in shifts,
+        counting from week 1 to the end of any week:
+
+        Person  Shift  Share  Turns  Ahead  Behind  Extra
+        Ann     Fri*     1/4      2    1/2     1/2      0
+        Ben     Fri*     1/4      2    1/2     1/2      0
+        Cat     Fri*     1/4      2      0     3/4      0
+        Dev     Fri*     1/4      2    3/4       0      0
+
+        """
+    expect run_calendar(quarters, away, 8) == CommandResult { stdout }
+  })
+}
+
+test "a named stand-in takes each shift of a long spell, however far ahead they get"
+    with scenarios {
+  with_tool(() => {
+    away = "Ann, 2027-01-11, 2027-02-14, Dev\n"
+    stdout = """
+        The shortest cycle is 4 weeks. Hard shifts are marked *.
+
+        Week of     Fri*
+        2027-01-04  Dev
+        2027-01-11  Dev
+        2027-01-18  Ben
+        2027-01-25  Cat
+        2027-02-01  Dev
+        2027-02-08  Dev
+        2027-02-15  Ben
+        2027-02-22  Cat
+
+        Changes from the cycle:
+
+        Week of     Shift  Off  On
+        2027-01-11  Fri*   Ann  Dev
+        2027-02-08  Fri*   Ann  Dev
+
+        How far ahead of or behind their share each person ever gets, in shifts,
+        counting from week 1 to the end of any week:
+
+        Person  Shift  Share  Turns  Ahead  Behind  Extra
+        Ann     Fri*     1/4      0      0       2     -2
+        Ben     Fri*     1/4      2    1/4     1/2      0
+        Cat     Fri*     1/4      2      0     3/4      0
+        Dev     Fri*     1/4      4    5/2       0     +2
+
+        """
+    expect run_calendar(quarters, away, 8) == CommandResult { stdout }
+  })
+}
+
+test "only the first row that names a stand-in for a week counts" with scenarios {
+  with_tool(() => {
+    away = "Ann, 2027-01-11, 2027-01-12,\nAnn, 2027-01-16, , Dev\nAnn, 2027-01-13, , Ben\n"
+    stdout = """
+        The shortest cycle is 4 weeks. Hard shifts are marked *.
+
+        Week of     Fri*
+        2027-01-04  Dev
+        2027-01-11  Dev
+        2027-01-18  Ben
+        2027-01-25  Cat
+
+        Changes from the cycle:
+
+        Week of     Shift  Off  On
+        2027-01-11  Fri*   Ann  Dev
+
+        How far ahead of or behind their share each person ever gets, in shifts,
+        counting from week 1 to the end of any week:
+
+        Person  Shift  Share  Turns  Ahead  Behind  Extra
+        Ann     Fri*     1/4      0      0       1     -1
+        Ben     Fri*     1/4      1    1/4     1/2      0
+        Cat     Fri*     1/4      1      0     3/4      0
+        Dev     Fri*     1/4      2    3/2       0     +1
+
+        """
+    expect run_calendar(quarters, away, 4) == CommandResult { stdout }
+  })
+}
+
+test "a name does nothing in a week with no shift to take" with scenarios {
+  with_tool(() => {
+    away = "Ann, 2027-01-18, , Dev\nAnn, 2027-01-11\n"
+    stdout = """
+        The shortest cycle is 4 weeks. Hard shifts are marked *.
+
+        Week of     Fri*
+        2027-01-04  Dev
+        2027-01-11  Cat
+        2027-01-18  Ben
+        2027-01-25  Ann
+
+        Changes from the cycle:
+
+        Week of     Shift  Off  On
+        2027-01-11  Fri*   Ann  Cat
+        2027-01-25  Fri*   Cat  Ann
+
+        How far ahead of or behind their share each person ever gets, in shifts,
+        counting from week 1 to the end of any week:
+
+        Person  Shift  Share  Turns  Ahead  Behind  Extra
+        Ann     Fri*     1/4      1      0     3/4      0
+        Ben     Fri*     1/4      1    1/4     1/2      0
+        Cat     Fri*     1/4      1    1/2     1/4      0
+        Dev     Fri*     1/4      1    3/4       0      0
+
+        """
+    expect run_calendar(quarters, away, 4) == CommandResult { stdout }
+  })
+}
+
+test "the rest of a shift is covered around a named stand-in" with scenarios {
+  with_tool(() => {
+    table = "name,Sun\nneeds,2\nhard,no\nAnn,1/3\nBen,1/3\nCat,1/3\nDev,1/3\nEve,1/3\nFay,1/3\n"
+    away = "Ben, 2027-01-04\nEve, 2027-01-05, 2027-01-07, Fay\n"
+    stdout = """
+        The shortest cycle is 3 weeks.
+
+        Week of     Sun
+        2027-01-04  Ann + Fay
+        2027-01-11  Ben + Dev
+        2027-01-18  Cat + Eve
+
+        Changes from the cycle:
+
+        Week of     Shift  Off        On
+        2027-01-04  Sun    Ben + Eve  Ann + Fay
+        2027-01-11  Sun    Fay        Ben
+        2027-01-18  Sun    Ann        Eve
+
+        How far ahead of or behind their share each person ever gets, in shifts,
+        counting from week 1 to the end of any week:
+
+        Person  Shift  Share  Turns  Ahead  Behind  Extra
+        Ann     Sun      1/3      1    2/3       0      0
+        Ben     Sun      1/3      1    1/3     1/3      0
+        Cat     Sun      1/3      1      0     2/3      0
+        Dev     Sun      1/3      1    1/3     1/3      0
+        Eve     Sun      1/3      1      0     2/3      0
+        Fay     Sun      1/3      1    2/3       0      0
+
+        """
+    expect run_calendar(table, away, 3) == CommandResult { stdout }
+  })
+}
+
+test "a bad stand-in or a fifth cell is refused, even outside the calendar" with scenarios {
+  with_tool(() => {
+    expect run_calendar(quarters, "Ann, 2027-01-11, , Benn\n", 4)
+      == refused("rota: away.csv: line 1: Ann's stand-in, \"Benn\", isn't a person in the table\n")
+    expect run_calendar(quarters, "Ann, 2027-01-11, , Ben\nCat, 2028-06-05, , CAT\n", 4)
+      == refused("rota: away.csv: line 2: Cat's stand-in, \"CAT\", is the person who's away\n")
+    expect run_calendar(quarters, "Ann, 2027-01-11, , Ben, Dev\n", 4)
+      == refused("rota: away.csv: line 1: there's a cell after Ann's stand-in, \"Dev\"\n")
+  })
+}
+
+test "the help shows the stand-in's cell" with scenarios {
+  with_tool(() => {
+    expect run_command("--help").stdout.contains("Ann, 2027-01-11, 2027-01-24, Ben\n")
+  })
+}

@@ -219,13 +219,24 @@ fn parse_absence(row: Row, positions: Map<Text, Size>) -> Absence {
     fail row.problem("{row.label}'s last day, \"{last_day}\", is before the first, {first_day}")
   }
 
-  if row.cells.size > 2 {
-    extra = row.cells[2..].map(as_seen).first_where(cell => not cell.is_empty())
+  stand_in = parse_stand_in(row, person, positions)
+  if row.cells.size > 3 {
+    extra = row.cells[3..].map(as_seen).first_where(cell => not cell.is_empty())
       else panic("a row ends with a filled cell")
-    fail row.problem("there's a cell after {row.label}'s last day, \"{extra}\"")
+    fail row.problem("there's a cell after {row.label}'s stand-in, \"{extra}\"")
   }
 
-  Absence { person, first_day, last_day }
+  Absence { person, first_day, last_day, stand_in }
+}
+
+// Returns none if the cell is blank.
+fn parse_stand_in(row: Row, person: Size, positions: Map<Text, Size>) -> Size? {
+  name = row.cell(2)
+  if name.is_empty() { return none }
+  who = "{row.label}'s stand-in, \"{name}\","
+  stand_in = positions.get(key_of(name)) else fail row.problem("{who} isn't a person in the table")
+  if stand_in == person { fail row.problem("{who} is the person who's away") }
+  stand_in
 }
 
 // Returns none if the cell is blank.

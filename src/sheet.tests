@@ -285,6 +285,11 @@ test "time away is read as the table is, with its separator and its way of compa
   ]
 }
 
+test "a stand-in's name is compared as usual, and a blank cell names nobody" {
+  text = "Ann, 2027-01-04, , \"o’neil,  BEN\", ,\nAnn, 2027-01-04, , \u{200b}\nAnn, 2027-01-04"
+  expect parse_away(text, team, parse(team)).map(absence => absence.stand_in) == [1, none, none]
+}
+
 test "an empty away file means that nobody is away" {
   expect parse_away(each("", "\n , \n"), team, parse(team)).is_empty()
 }
@@ -303,8 +308,11 @@ test "a bad row of time away is refused, with its line and cell" {
       "Ann, 2027-01-04, 2027-01-03",
       `Ann's last day, "2027-01-03", is before the first, 2027-01-04`,
     ),
-    ("Ann, 2027-01-04, 2027-01-05, Spain", `there's a cell after Ann's last day, "Spain"`),
-    ("Ann, 2027-01-04, , , Spain", `there's a cell after Ann's last day, "Spain"`),
+    ("Ann, 2027-01-04, 2027-01-05, Spain", `Ann's stand-in, "Spain", isn't a person in the table`),
+    ("Ann, 2027-01-04, , needs", `Ann's stand-in, "needs", isn't a person in the table`),
+    ("Ann, 2027-01-04, , ANN, Spain", `Ann's stand-in, "ANN", is the person who's away`),
+    ("Ann, 2027-01-04, , , Spain", `there's a cell after Ann's stand-in, "Spain"`),
+    (`Ann, 2027-01-04, , "O'Neil, Ben", , Spain`, `there's a cell after Ann's stand-in, "Spain"`),
     ("Ann\u{7}, 2027-01-04", "a cell has a line break or another control character"),
   )
   expect away_refusal("Ann, 2027-01-04\n\n{row}\nNobody") == "line 3: {problem}"
