@@ -47,16 +47,31 @@ def fullest(team, away):
     return [week for week in found if len(week) == most]
 
 
-def best_covers(team, at, previous, extras, away):
+def usable_names(team, usual, away, names):
+    """Returns each stand-in who could take the shift that they're named for, and that shift."""
+    asked = [(p, usual[person]) for person, p in names.items() if person in usual]
+    usable = [(p, shift) for p, shift in asked
+              if p not in away and team.shares[p][shift] and usual.get(p) != shift]
+    seen["name unusable"] += usable != asked
+    seen["named twice"] += len(dict(usable)) < len(set(usable))
+    return usable
+
+
+def best_covers(team, at, previous, extras, away, names):
     usual, following = (team.cycle[week % len(team.cycle)] for week in (at, at + 1))
     tired = {p for week in (previous, following) for p, shift in week.items() if shift < team.hard}
+    usable = usable_names(team, usual, away, names)
 
     def score(week):
         stand_ins = [(p, shift) for p, shift in week.items() if usual.get(p) != shift]
-        return (len(stand_ins), sum(shift < team.hard and p in tired for p, shift in stand_ins),
+        kept = [usable.index(pair) for pair in week.items() if pair in usable]
+        return (-len(kept), sum(kept),
+                len(stand_ins), sum(shift < team.hard and p in tired for p, shift in stand_ins),
                 sum(extras[pair] for pair in stand_ins), sum(p for p, _ in stand_ins))
 
     ranked = sorted(fullest(team, away), key=score)
+    seen["name kept"] += score(ranked[0])[0] < 0
+    seen["name gave way"] += -score(ranked[0])[0] < len(dict(usable))
     return [week for week in ranked if score(week) == score(ranked[0])]
 
 
@@ -74,14 +89,29 @@ def paid_back(team, week, usual, extras, away):
 
 def run_calendar(team, days, spells):
     with open("away.csv", "w") as file:
-        file.writelines(f"p{person}, {first}, {last}\n" for person, first, last in spells)
+        file.writelines(f"p{person}, {first}, {last}" + ("\n" if p is None else f", p{p}\n")
+                        for person, first, last, p in spells)
     options = ["--from", str(days[0]), "--weeks", str(len(days)), "--away", "away.csv"]
     return run(team.needs, team.hard, team.shares, options)
 
 
-def away_in(day, spells):
+def rows_in(day, spells):
+    """Returns the person and the stand-in of each row that touches the week."""
     week = [day + timedelta(n) for n in range(7)]
-    return {person for person, first, last in spells if any(first <= d <= last for d in week)}
+    return [(person, p) for person, first, last, p in spells
+            if any(first <= d <= last for d in week)]
+
+
+def away_in(day, spells):
+    return {person for person, _ in rows_in(day, spells)}
+
+
+def names_in(day, spells):
+    names = {}
+    for person, stand_in in rows_in(day, spells):
+        if stand_in is not None:
+            names.setdefault(person, stand_in)
+    return names
 
 
 def refusals(team, days, spells):
@@ -103,7 +133,8 @@ def audit_printout(team, days, spells, output, tries_every_roster):
         assert [len(crew(week, shift)) for shift in range(len(team.needs))] == team.needs
         assert all(team.shares[p][shift] and p not in away for p, shift in week.items())
         if tries_every_roster:
-            covers = best_covers(team, at, weeks[at - 1] if at else {}, extras, away)
+            previous = weeks[at - 1] if at else {}
+            covers = best_covers(team, at, previous, extras, away, names_in(day, spells))
             assert week in [paid_back(team, cover, usual, extras, away) for cover in covers], day
             seen["moved"] += any(usual.get(p, shift) != shift for p, shift in covers[0].items())
         extras.update(week.items())
@@ -132,9 +163,25 @@ def draw(rng, team, weeks, rows):
     """Returns the first day of each week, and some time away in and around them."""
     start = date(2027, 1, 1) + timedelta(rng.randrange(800))
     firsts = [start + timedelta(rng.randint(-20, 7 * weeks + 10)) for _ in range(rows)]
-    spells = [(rng.randrange(len(team.shares)), first, first + timedelta(rng.randrange(20)))
+    spells = [(rng.randrange(len(team.shares)), first, first + timedelta(rng.randrange(20)), None)
               for first in firsts]
     return [start + timedelta(7 * week) for week in range(weeks)], spells
+
+
+def with_names(rng, team, spells):
+    """Names someone else in most rows, whether or not they could stand in."""
+    choices = [None, *range(len(team.shares))]
+    return [(person, first, last, rng.choice([p for p in choices if p != person]))
+            for person, first, last, _ in spells]
+
+
+def clashes(rng, team, days):
+    """Has as many away together as a week can spare, who name two others between them."""
+    for day in days:
+        people = rng.sample(range(len(team.shares)), len(team.shares))
+        away = people[2:][:len(people) - sum(team.needs)]
+        if len(fullest(team, away)[0]) == sum(team.needs):
+            yield from ((person, day, day, rng.choice(people[:2])) for person in away)
 
 
 def audit(rng, team, days, spells):
@@ -166,9 +213,20 @@ def main():
     # The longest calendar, for a large team.
     team = new_team(rng, 200, [3] * 21, 120)
     days, spells = draw(rng, team, 520, 3_000)
-    done = run_calendar(team, days, spells)
-    assert done.returncode == 0, done.stderr
-    audit_printout(team, days, spells, done.stdout, tries_every_roster=False)
+    for rows in (spells, with_names(rng, team, spells)):
+        done = run_calendar(team, days, rows)
+        assert done.returncode == 0, done.stderr
+        audit_printout(team, days, rows, done.stdout, tries_every_roster=False)
+
+    # Small teams again, now with named stand-ins.
+    for _ in range(130):
+        needs = [rng.choice([1, 1, 1, 2]) for _ in range(rng.randint(2, 3))]
+        team = new_team(rng, min(7, sum(needs) + rng.randint(2, 3)), needs, rng.randint(2, 12))
+        days, spells = draw(rng, team, rng.randint(6, 12), rng.randint(4, 12))
+        audit(rng, team, days, with_names(rng, team, spells))
+        audit(rng, team, days, list(clashes(rng, team, days)))
+    kinds = ["name kept", "name unusable", "named twice", "name gave way"]
+    assert all(seen[kind] >= 30 for kind in kinds), seen
 
 
 main()
