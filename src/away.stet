@@ -51,6 +51,14 @@ spec fn arranged_in(absences: [Absence], dates: Period, week: Int) -> [Arrangeme
   }
 }
 
+spec fn are_marked(weeks: [List<Arrangement>], has_named: [List<Bool>], people: Int) -> Bool {
+  has_named.size == weeks.size and every week, marks in has_named {
+    marks.size == people and every person, is_marked in marks {
+      is_marked == weeks[week].any(pair => pair.person == person)
+    }
+  }
+}
+
 pub fn arrangements_by_week(
   absences: [Absence],
   people: Size,
@@ -61,10 +69,25 @@ pub fn arrangements_by_week(
 
   var weeks = List.filled(dates.weeks, List<Arrangement>())
   var has_named = List.filled(dates.weeks, List.filled(people, false))
-  for absence in absences {
+  for row, absence in absences {
+    invariant are_marked(weeks, has_named, people)
+    invariant every week, arranged in weeks {
+      arranged == arranged_in(absences[..row], dates, week)
+    }
+
     stand_in = absence.stand_in else continue
     (first, end) = absence.weeks_in(dates)
     for week in first..end {
+      invariant are_marked(weeks, has_named, people)
+      invariant every at, arranged in weeks {
+        arranged
+          == if first <= at < week {
+            arranged_in(absences[..row + 1], dates, at)
+          } else {
+            arranged_in(absences[..row], dates, at)
+          }
+      }
+
       if has_named[week][absence.person] { continue }
       has_named[week][absence.person] = true
       weeks[week].push(Arrangement { person: absence.person, stand_in })

@@ -79,9 +79,14 @@ fn next_week(planned: Rota, earlier: [Roster], is_away: [Bool], arranged: [Arran
     result == planned.weeks[earlier.size % planned.weeks.size]
   }
 
+  claim if is_all_arranged(planned.agreed, planned.week(earlier.size), is_away, arranged) {
+    keeps_names(result, planned.week(earlier.size), arranged)
+  }
+
   extras = extras_after(planned, earlier)
   usual = planned.week(earlier.size)
   usable = arranged.filter(pair => is_usable(pair, planned.agreed, usual, is_away))
+  prove if not is_away.has(true) { usable.is_empty() }
   ranks = ranks_of(usable, usual)
 
   // A name only makes a duty cheaper, so it gives way if the week can't be filled with it.
@@ -112,8 +117,19 @@ fn ranks_of(usable: [Arrangement], usual: Roster) -> Map<(Int, Duty), Int> {
 
 // Moves each stand-in to the first shift that they're named for, which is their cheapest duty.
 fn with_stand_ins(usual: Roster, usable: [Arrangement]) -> Roster {
+  proved require every pair in usable {
+    every other in usable { pair.person != other.stand_in }
+  }
+
+  claim every shift: Int { result.staff(shift) <= usual.staff(shift) }
+  claim moves_only_stand_ins(result, usual, usable)
+  claim if usable.is_empty() { result == usual }
+  claim if are_swaps(usable, usual) { has_swapped(result, usual, usable) }
+
   var week = usual
-  for pair in usable {
+  for at, pair in usable {
+    invariant if are_swaps(usable, usual) { has_swapped(week, usual, usable[..at]) }
+
     if week.duties[pair.stand_in] != usual.duties[pair.stand_in] { continue }
     week.duties[pair.stand_in] = :off
     week.duties.swap(pair.person, pair.stand_in)
@@ -171,6 +187,11 @@ fn paid_back(
   proved require owes_only_sharers(extras, agreed)
   claim result.suits(agreed, is_away)
   claim if are_all_level(extras) { result == old week }
+
+  // A stand-in, named or not, never hands the shift on.
+  claim every person, duty in (old week).duties {
+    if duty != :off and usual.duties.get(person) != duty { result.duties[person] == duty }
+  }
 
   for shift in 0..agreed.shifts.size {
     for giver, duty in usual.duties {
