@@ -88,6 +88,7 @@ pub fn faults(agreed: Agreement) -> Faults {
 
   var shifts = List<Int>(), people = List<Int>()
   for at in 0..agreed.shifts.size {
+    // The shifts are listed in order, so none is listed twice.
     invariant is_rising(shifts) and every found in shifts { 0 <= found < at }
 
     // Of the shifts so far, just those that miss their need are listed.

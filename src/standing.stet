@@ -73,6 +73,7 @@ pub fn all(planned: Rota, weeks: [Roster]) -> List<Standing> {
 
   var rows = List<Standing>()
   for person in 0..planned.agreed.people.size {
+    // Everyone so far has a row for each of their shares.
     invariant every done, volunteer in planned.agreed.people[..person] {
       every shift, share in volunteer.shares {
         if share.turns > 0 {
