@@ -94,13 +94,15 @@ nobody owed anything, so to carry one on, keep its `--from` and time away, and r
 
 `--away` can be left out. Its file has no heading, and uses the table's separator. A row has a name,
 a first day and perhaps a last day, and that person is away for each week with any of those days.
+A fourth cell can [name their stand-in](#naming-a-stand-in).
 
     Ben, 2027-01-04, 2027-01-06
     Cat, 2027-01-16, 2027-01-19
 
 Weeks are settled in order. A person's *extra* of a shift is their turns of it in earlier weeks,
 less those that the cycle gave them. Whoever is away comes off, and the week is filled again from
-those who have a share of each shift, moving people between shifts if need be. The choice goes by:
+those who have a share of each shift, moving people between shifts if need be. After any named
+stand-ins, the choice goes by:
 
 1. the fewest stand-ins, who are people on a shift that the cycle didn't give them that week
 2. the fewest stand-ins on a hard shift who worked one the week before, or have one in the cycle's
@@ -145,6 +147,27 @@ could be the one left short:
 The whole cycle is worked out first, however short the calendar. Over 520 weeks, cover added little
 to that for 200 people with 10,000 spells away, and 20 s for 1,000 people with 50,000.
 
+### Naming a stand-in
+
+    Ann, 2027-01-11, 2027-01-24, Ben
+    Cat, 2027-02-01, , Dev
+
+In each week that the row touches, the named person takes whatever shift the cycle gives the one
+who's away. If they had another shift, that one is covered in turn. Their turn is counted and paid
+back like any other cover. If several rows name a stand-in for one person in a week, only the first
+counts. A row with no name cancels nothing.
+
+A stand-in who isn't in the table, someone named as their own stand-in, or a fifth cell makes a bad
+row, even outside the calendar.
+
+A name is passed over, and cover is chosen as usual, in a week when:
+- the stand-in is away too, has no share of the shift, or is already on that shift
+- the week couldn't be filled with them there
+- it clashes with other names, as when two people name one stand-in. As many names as possible are
+  kept, and earlier rows win a tie.
+
+There's no note about that, so look in the changes to see who covers.
+
 ## How sure it is
 
 **Proved,** for any shares once they've been read, and up to the point where they're put into words:
@@ -167,8 +190,14 @@ to that for 200 people with 10,000 spells away, and 20 s for 1,000 people with 5
 - In a calendar, every shift has exactly the people that it needs, and nobody works twice in a week,
   on a shift that they have no share of, or in a week that includes a day of their time away.
 - A week is refused if no such roster exists, and only then.
-- Two calendars of one cycle, with the same people away up to some week, are the same up to that
-  week. With nobody away, the calendar is the cycle.
+- Two calendars of one cycle, with the same people away and the same stand-ins named, in the same
+  order, up to some week, are the same up to that week. With nobody away, the calendar is the cycle.
+- The name that counts for a person in a week is from their first row that touches it and has one.
+- If everyone who's away in a week has named a different stand-in, who is neither away nor on a
+  shift and has a share of theirs, each of those stand-ins works that shift. Other weeks with names
+  are only tested.
+- The extras that decide cover and paying back count every turn, a named stand-in's too. Paying back
+  never takes a shift from a stand-in.
 - A calendar's turns, and its figures for ahead and behind, are true of its weeks in the same way as
   the cycle's, though they needn't end level.
 
@@ -191,9 +220,10 @@ every run finishes:
 - Printing the rota, the figures, and a refusal's lines and the totals in them. So is which rows of
   totals a person gets, and when a long cycle gets a note. test/audit.py, which needs Python, checks
   the printout against the rules with arithmetic of its own.
-- Reading the options and the away file, which of the possible rosters is chosen as cover, who is
-  paid back, which shifts a refused week names, and printing the calendar, its changes and its
-  `Extra` column. test/cover.py checks random calendars against a model that tries every roster.
+- Reading the options and the away file, which names are passed over, which of the possible rosters
+  is chosen as cover, who is paid back, which shifts a refused week names, and printing the
+  calendar, its changes and its `Extra` column. test/cover.py checks random calendars, with and
+  without named stand-ins, against a model that tries every roster.
 - The spread. A search spaces each person's hard shifts evenly and avoids two weeks running, even
   where the cycle starts again. It gives less weight to spacing the other shifts. It may miss the
   best order, and some shares leave no way to space everyone evenly. test/spread.py measures the

@@ -26,10 +26,12 @@ const long_cycle_weeks = 520  // about ten years
 //
 // A share of 1/3 is one week in three, so a shift's shares add up to its need.
 //
-// A row of time away has a name, a first day, and perhaps a last day and a stand-in:
+// A row of time away has a name, a first day, a last day and a stand-in:
 //
 //     Ann, 2027-01-11, 2027-01-24, Ben
 //     Cat, 2027-02-01, , Ann
+//
+// The last two can be blank, or left off.
 data Options {
   file: cli.FileOrDash?,  // the table, or else it's read from standard input
   from: Text?,            // print a calendar that starts on this day, such as 2027-01-04
