@@ -170,7 +170,10 @@ There's no note about that, so look in the changes to see who covers.
 
 ## How sure it is
 
-**Proved,** for any shares once they've been read, and up to the point where they're put into words:
+**Proved,** for any shares and time away. Reading them, passing them to the proved code and printing
+its answers are only tested.
+
+The cycle:
 - In the rota, everyone works exactly their share of each shift, and every week, every shift has
   exactly the people that it needs. Nobody works twice in a week, because a roster has room for only
   one duty for each row of the table. Spotting one person in two rows is only tested.
@@ -187,22 +190,25 @@ There's no note about that, so look in the changes to see who covers.
 - Every share above 0 has a row of figures. In each row, the turns are what the person's agreed
   shares come to. Counting their weeks in the rota against those shares, they never get further
   ahead or behind than the row says, they reach both figures, and they end the cycle level.
-- In a calendar, every shift has exactly the people that it needs, and nobody works twice in a week,
-  on a shift that they have no share of, or in a week that includes a day of their time away.
+
+The calendar:
+- Every shift has exactly the people that it needs. Nobody works twice in a week, on a shift that
+  they have no share of, or in a week that includes a day of their time away.
 - A week is refused if no such roster exists, and only then.
-- Two calendars of one cycle, with the same people away and the same stand-ins named, in the same
-  order, up to some week, are the same up to that week. With nobody away, the calendar is the cycle.
-- The name that counts for a person in a week is from their first row that touches it and has one.
-- If everyone who's away in a week has named a different stand-in, who is neither away nor on a
-  shift and has a share of theirs, each of those stand-ins works that shift. Other weeks with names
-  are only tested.
-- The extras that decide cover and paying back count every turn, a named stand-in's too. Paying back
-  never takes a shift from a stand-in.
+- Time away, with or without a named stand-in, never changes an earlier week. With nobody away, the
+  calendar is the cycle.
+- If several rows name a stand-in for one person in a week, the first is the one that counts.
+- Named stand-ins get their shifts in a week when everyone who's away has named a different person.
+  Each of those has to have a share of the shift, not be away, and have that week off in the cycle,
+  and not just in the calendar. Other weeks with names are only tested.
+- Every turn counts toward a person's extra, a named stand-in's too. That it's then paid back is
+  only tested.
+- Paying back only takes someone off a shift that the cycle gave them, so it never undoes cover.
 - A calendar's turns, and its figures for ahead and behind, are true of its weeks in the same way as
   the cycle's, though they needn't end level.
 
-**Where the proofs stop.** They show that a run which finishes has the right answer, but not that
-every run finishes:
+**Where the proofs stop.** They show that a run which finishes keeps those rules, but not that every
+run finishes:
 - Each week is proposed by a flow from the graph library. A wrong proposal is mended, by code that's
   proved to end and not to panic. That the flow itself ends and doesn't panic is only tested. The
   rest of breaking the shares into weeks is proved not to panic, short of a table with about a
