@@ -248,6 +248,25 @@ test "a missing or bad option exits with 2, and is named" with scenarios {
   })
 }
 
+test "an option that's given twice exits with 2, and is named" with scenarios {
+  with_tool(() => {
+    write_file("a.csv", "Ben,2027-01-04\n")
+    write_file("b.csv", "Cat,2027-01-11\n")
+    for (again, name) in [
+      ("--away b.csv", "--away"),
+      ("--away=a.csv", "--away"),
+      ("--from 2027-01-11", "--from"),
+      ("--from 2027-01-04", "--from"),
+      ("--weeks 3", "--weeks"),
+      ("--weeks=2", "--weeks"),
+    ] {
+      run = run_command("shares.csv --from 2027-01-04 --weeks 2 --away a.csv {again}")
+      expect run.exit_code == 2 and run.stdout == ""
+      expect run.stderr.lines()[0].contains("{name} was given twice")
+    }
+  })
+}
+
 fn run_calendar(table: Str, away: Str, weeks: Int) -> CommandResult {
   write_file("table.csv", table)
   write_file("away.csv", away)
