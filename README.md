@@ -92,6 +92,8 @@ billions: adding up 10,000 of those took half a second, and 30,000 took 4 s.
 Week 1 starts on that date, whatever its weekday. Every calendar starts at week 1 of the cycle with
 nobody owed anything, so to carry one on, keep its `--from` and time away, and raise `--weeks`.
 
+No option can be given twice, so keep all the time away in one file.
+
 `--away` can be left out. Its file has no heading, and uses the table's separator. A row has a name,
 a first day and perhaps a last day, and that person is away for each week with any of those days.
 A fourth cell can [name their stand-in](#naming-a-stand-in).

@@ -115,7 +115,7 @@ fn read_request(dates: Period, away_file: cli.File?) -> Request {
 }
 
 fn main() -> u8 {
-  options = cli.read<Options>("rota") catch e { return cli.report(e) }
+  options = cli.read<Options>("rota", reject_repeats: true) catch e { return cli.report(e) }
   dates = options.dates() catch e { return cli.report(e) }
   input = io.reader_or_stdin(options.file?.path()).read_all() catch e {
     return io.report(2, "rota: {e}")
