@@ -434,18 +434,19 @@ test "cover avoids hard shifts two weeks running, and paying back outranks the s
   })
 }
 
+const helpline = """
+    name,Friday night,Saturday night,Sunday
+    needs,1,1,2
+    hard,yes,yes,no
+    Ann,1/3,,1/2
+    Ben,1/3,1/6,1/3
+    Cat,1/6,1/3,1/6
+    Dev,,1/3,1/2
+    Eve,1/6,1/6,1/2
+    """
+
 test "a calendar can end with turns owed" with scenarios {
   with_tool(() => {
-    table = """
-        name,Friday night,Saturday night,Sunday
-        needs,1,1,2
-        hard,yes,yes,no
-        Ann,1/3,,1/2
-        Ben,1/3,1/6,1/3
-        Cat,1/6,1/3,1/6
-        Dev,,1/3,1/2
-        Eve,1/6,1/6,1/2
-        """
     away = "Ben, 2027-01-04, 2027-01-06\nCat, 2027-01-16, 2027-01-19\n"
     stdout = """
         The shortest cycle is 6 weeks. Hard shifts are marked *.
@@ -497,7 +498,7 @@ test "a calendar can end with turns owed" with scenarios {
         Eve     (all shifts)       5/6      7    1/2     1/3      0
 
         """
-    expect run_calendar(table, away, 8) == CommandResult { stdout }
+    expect run_calendar(helpline, away, 8) == CommandResult { stdout }
   })
 }
 
@@ -639,9 +640,10 @@ test "a name does nothing in a week with no shift to take" with scenarios {
   })
 }
 
+const pairs = "name,Sun\nneeds,2\nhard,no\nAnn,1/3\nBen,1/3\nCat,1/3\nDev,1/3\nEve,1/3\nFay,1/3\n"
+
 test "the rest of a shift is covered around a named stand-in" with scenarios {
   with_tool(() => {
-    table = "name,Sun\nneeds,2\nhard,no\nAnn,1/3\nBen,1/3\nCat,1/3\nDev,1/3\nEve,1/3\nFay,1/3\n"
     away = "Ben, 2027-01-04\nEve, 2027-01-05, 2027-01-07, Fay\n"
     stdout = """
         The shortest cycle is 3 weeks.
@@ -670,7 +672,88 @@ test "the rest of a shift is covered around a named stand-in" with scenarios {
         Fay     Sun      1/3      1    2/3       0      0
 
         """
-    expect run_calendar(table, away, 3) == CommandResult { stdout }
+    expect run_calendar(pairs, away, 3) == CommandResult { stdout }
+  })
+}
+
+fn note(day: Str, what: Str) -> Text { "rota: note: in the week of {day}, {what}\n" }
+
+test "a name that's passed over gets a note" with scenarios {
+  with_tool(() => {
+    stdout = """
+        The shortest cycle is 6 weeks. Hard shifts are marked *.
+
+        Week of     Friday night*  Saturday night*  Sunday
+        2027-01-04  Cat            Dev              Ann + Eve
+
+        Changes from the cycle:
+
+        Week of     Shift          Off  On
+        2027-01-04  Friday night*  Ben  Cat
+
+        How far ahead of or behind their share each person ever gets, in shifts,
+        counting from week 1 to the end of any week:
+
+        Person  Shift            Share  Turns  Ahead  Behind  Extra
+        Ann     Friday night*      1/3      0      0     1/3      0
+        Ann     Sunday             1/2      1    1/2       0      0
+        Ann     (all shifts)       5/6      1    1/6       0      0
+        Ben     Friday night*      1/3      0      0     1/3     -1
+        Ben     Saturday night*    1/6      0      0     1/6      0
+        Ben     Sunday             1/3      0      0     1/3      0
+        Ben     (hard shifts)      1/2      0      0     1/2     -1
+        Ben     (all shifts)       5/6      0      0     5/6     -1
+        Cat     Friday night*      1/6      1    5/6       0     +1
+        Cat     Saturday night*    1/3      0      0     1/3      0
+        Cat     Sunday             1/6      0      0     1/6      0
+        Cat     (hard shifts)      1/2      1    1/2       0     +1
+        Cat     (all shifts)       2/3      1    1/3       0     +1
+        Dev     Saturday night*    1/3      1    2/3       0      0
+        Dev     Sunday             1/2      0      0     1/2      0
+        Dev     (all shifts)       5/6      1    1/6       0      0
+        Eve     Friday night*      1/6      0      0     1/6      0
+        Eve     Saturday night*    1/6      0      0     1/6      0
+        Eve     Sunday             1/2      1    1/2       0      0
+        Eve     (hard shifts)      1/3      0      0     1/3      0
+        Eve     (all shifts)       5/6      1    1/6       0      0
+
+        """
+    stderr = note("2027-01-04", "Dev isn't standing in for Ben: Dev has no share of that shift")
+    expect run_calendar(helpline, "Ben,2027-01-04,,Dev\n", 1) == CommandResult { stdout, stderr }
+  })
+}
+
+test "a name for a turn that only came from paying back gets a note" with scenarios {
+  with_tool(() => {
+    away = "Ann,2027-01-18,,Ben\nAnn,2027-01-25,,Fay\n"
+    stdout = """
+        The shortest cycle is 3 weeks.
+
+        Week of     Sun
+        2027-01-04  Ben + Eve
+        2027-01-11  Dev + Fay
+        2027-01-18  Ben + Cat
+        2027-01-25  Ben + Eve
+
+        Changes from the cycle:
+
+        Week of     Shift  Off  On
+        2027-01-18  Sun    Ann  Ben
+
+        How far ahead of or behind their share each person ever gets, in shifts,
+        counting from week 1 to the end of any week:
+
+        Person  Shift  Share  Turns  Ahead  Behind  Extra
+        Ann     Sun      1/3      0      0     4/3     -1
+        Ben     Sun      1/3      3    5/3       0     +1
+        Cat     Sun      1/3      1      0     2/3      0
+        Dev     Sun      1/3      1    1/3     1/3      0
+        Eve     Sun      1/3      2    2/3       0      0
+        Fay     Sun      1/3      1    1/3     1/3      0
+
+        """
+    stderr = note("2027-01-25", "Fay isn't standing in for Ann: the cycle gives Ann no shift then")
+    expect run_calendar(pairs, away, 4) == CommandResult { stdout, stderr }
   })
 }
 
