@@ -95,11 +95,13 @@ def run_calendar(team, days, spells):
     return run(team.needs, team.hard, team.shares, options)
 
 
+def touches(day, first, last):
+    return (first - day).days < 7 and day <= last
+
+
 def rows_in(day, spells):
     """Returns the person and the stand-in of each row that touches the week."""
-    week = [day + timedelta(n) for n in range(7)]
-    return [(person, p) for person, first, last, p in spells
-            if any(first <= d <= last for d in week)]
+    return [(person, p) for person, first, last, p in spells if touches(day, first, last)]
 
 
 def away_in(day, spells):
@@ -121,6 +123,54 @@ def refusals(team, days, spells):
                  if any(len(crew(week, shift)) < need for week in ways)]
         if short:
             yield f"rota: the week of {day} has too few people for {', '.join(short)}\n"
+
+
+def why_not_kept(team, week, usual, away, names, person, p):
+    """Returns the wording for a name that isn't kept, with {p} for it and {other} for another."""
+    shift = usual[person]
+    if names[person] != p:
+        anyway = ", though {p} is on that shift anyway" if week.get(p) == shift else ""
+        return "an earlier row names {other}" + anyway, names[person]
+    if p in away:
+        return "{p} is away too", None
+    if not team.shares[p][shift]:
+        return "{p} has no share of that shift", None
+    if usual.get(p) == shift:
+        return "the cycle already has {p} on that shift", None
+    for other, named in names.items():
+        if named == p and other in usual and usual[other] == week.get(p) != usual.get(p):
+            return None if other == person else ("{p} is taking {other}'s place", other)
+    assert week[p] != shift
+    return "{p} is needed on another shift", None
+
+
+def notes(team, days, spells, weeks):
+    usuals = list(itertools.islice(itertools.cycle(team.cycle), len(days)))
+    aways, names = ([find(day, spells) for day in days] for find in (away_in, names_in))
+    found = {}
+    for person, first, last, p in spells:
+        own = [at for at, day in enumerate(days) if p is not None and touches(day, first, last)]
+        whys = {at: why_not_kept(team, weeks[at], usuals[at], aways[at], names[at], person, p)
+                for at in own if person in usuals[at]}
+        whys = whys or {at: ("the cycle gives {other} no shift then", person) for at in own[:1]}
+        for at, why in whys.items():
+            if why:
+                seen[why[0]] += 1
+                seen["noted already"] += (at, person, p) in found
+                found.setdefault((at, person, p), why[0].format(p=f"P{p}", other=f"P{why[1]}"))
+    return [f"rota: note: in the week of {days[at]}, P{p} isn't standing in for P{person}: {why}"
+            for (at, person, p), why in sorted(found.items(), key=lambda note: note[0][0])]
+
+
+def audit_notes(team, days, spells, weeks, stderr):
+    # With no note, a stand-in is taken to have the place, so they have it, and have only that one.
+    noted = set(re.findall(r"of (\S+), P(\d+) isn't standing in for P(\d+):", stderr))
+    for day, week, usual in zip(days, weeks, itertools.cycle(team.cycle)):
+        trusted = {(person, p) for person, p in rows_in(day, spells) if p is not None
+                   and person in usual and (str(day), str(p), str(person)) not in noted}
+        assert all(week.get(p) == usual[person] != usual.get(p) for person, p in trusted), day
+        assert len({p for _, p in trusted}) == len(trusted), day
+    assert stderr.splitlines() == notes(team, days, spells, weeks), stderr
 
 
 def audit_printout(team, days, spells, output, tries_every_roster):
@@ -188,11 +238,12 @@ def audit(rng, team, days, spells):
     done = run_calendar(team, days, spells)
     lines = "".join(refusals(team, days, spells))
     seen["refused" if lines else "filled"] += 1
-    assert (done.returncode, done.stderr) == (int(bool(lines)), lines), done.stderr
+    assert done.returncode == int(bool(lines)), done.stderr
     if lines:
-        assert done.stdout == ""
+        assert (done.stdout, done.stderr) == ("", lines), done.stderr
         return audit(rng, team, days, spells[1:])  # This ends with a calendar that's barely filled.
     weeks = audit_printout(team, days, spells, done.stdout, tries_every_roster=True)
+    audit_notes(team, days, spells, weeks, done.stderr)
 
     # Neither later time away nor the calendar's length changes an earlier week.
     kept = rng.randint(1, len(days))
@@ -216,7 +267,8 @@ def main():
     for rows in (spells, with_names(rng, team, spells)):
         done = run_calendar(team, days, rows)
         assert done.returncode == 0, done.stderr
-        audit_printout(team, days, rows, done.stdout, tries_every_roster=False)
+        weeks = audit_printout(team, days, rows, done.stdout, tries_every_roster=False)
+        audit_notes(team, days, rows, weeks, done.stderr)
 
     # Small teams again, now with named stand-ins.
     for _ in range(130):
@@ -227,6 +279,8 @@ def main():
         audit(rng, team, days, list(clashes(rng, team, days)))
     kinds = ["name kept", "name unusable", "named twice", "name gave way"]
     assert all(seen[kind] >= 30 for kind in kinds), seen
+    reasons = [kind for kind in seen if "{" in kind]
+    assert len(reasons) == 8 and all(seen[kind] >= 10 for kind in [*reasons, "noted already"]), seen
 
 
 main()
