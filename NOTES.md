@@ -1,14 +1,7 @@
 # Notes
 
 ## Open questions about the spec
-The ticket says that a named stand-in takes the shift, but that can break rules 8 and 9, which come
-first. Are these the answers that the owner wants?
-- In a week when the stand-in is away too, has no share of the shift, or already has a place on that
-  same shift, the name is passed over and cover is chosen as usual. So it is if the week couldn't be
-  filled with them there. Nothing is refused or noted, and the changes show who covers instead.
-- If a week's names can't all be kept, as when two people name one stand-in, as many as possible
-  are. Earlier rows win a tie: the week's usable names are numbered in the file's order, and those
-  with the lowest total are kept. The four rules of cover settle what's left.
+None.
 
 ## Rules that must always hold
 1. Over one cycle, I work exactly my agreed share of each shift. A calendar may end with turns owed.
@@ -27,6 +20,8 @@ first. Are these the answers that the owner wants?
 11. If the away file names no stand-in, the four rules of cover and paying back alone settle the
     calendar.
 12. My turn as a named stand-in is counted, and paid back, like any other cover.
+13. If I'm away from my shift in the cycle and my named stand-in doesn't take my place, a note says
+    so.
 
 ## Other rules
 - A share is a fraction of the weeks: "half of the Sundays" is one Sunday in two, however many
@@ -68,6 +63,16 @@ first. Are these the answers that the owner wants?
   so a blank last day means one day away. An empty away file means that nobody is away.
 - A named stand-in who has another shift that week leaves it, and it's covered like any empty place.
 - Only the first row that names a stand-in for me in a week counts, even if that name is passed over.
+- In a week when the stand-in is away too, has no share of the shift, or already has a place on that
+  same shift in the cycle, the name is passed over and cover is chosen as usual. So it is if the
+  week couldn't be filled with them there.
+- If a week's names can't all be kept, as when two people name one stand-in, as many as possible
+  are. Earlier rows win a tie: the week's usable names are numbered in the file's order, and those
+  with the lowest total are kept. The four rules of cover settle what's left.
+- A row that an earlier one overrules gets its note even if its stand-in ends up on that shift, and
+  the note then says that they're on it. A row that repeats a name that's kept gets none.
+- Two people who name each other are two pairs, and each gets a note, as rule 13 needs.
+- Notes on names come after any note on a long cycle, and before the printout.
 - In choosing cover, week 1 has no previous week. The cycle's next week counts even if it's past the
   calendar's end, or the stand-in will be away for it.
 - Someone who hands a shift over is free to be paid back on a later shift of the same week.

@@ -168,7 +168,17 @@ A name is passed over, and cover is chosen as usual, in a week when:
 - it clashes with other names, as when two people name one stand-in. As many names as possible are
   kept, and earlier rows win a tie.
 
-There's no note about that, so look in the changes to see who covers.
+A name that isn't kept gets a note on standard error, and the exit code is still 0. Look in the
+changes to see who covers instead.
+
+    rota: note: in the week of 2027-01-04, Dev isn't standing in for Ben: Dev has no share of that shift
+
+A row gets one for each week in which the cycle gives the one who's away a shift, and the name is
+passed over, or an earlier row names someone else. A name does nothing for a turn that only came
+from cover or paying back. So if the cycle gives them no shift in any of the row's weeks in the
+calendar, the first of those gets a note. Notes go by week, and then by the file's order, with at
+most one for a pair of people in a week. A refusal gets none, and nor does a row outside the
+calendar.
 
 ## How sure it is
 
@@ -203,6 +213,10 @@ The calendar:
 - Named stand-ins get their shifts in a week when everyone who's away has named a different person.
   Each of those has to have a share of the shift, not be away, and have that week off in the cycle,
   and not just in the calendar. Other weeks with names are only tested.
+- If someone is away from their shift in the cycle and a name of theirs gets no note that week, then
+  that stand-in is on the shift, wouldn't have been by the cycle, and has a note for anyone else
+  who's away from a shift and named them. That a name which is kept gets no note is only tested, and
+  so are the notes' reasons, their order, and those for a row with no shift.
 - Every turn counts toward a person's extra, a named stand-in's too. That it's then paid back is
   only tested.
 - Paying back only takes someone off a shift that the cycle gave them, so it never undoes cover.

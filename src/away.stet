@@ -13,7 +13,7 @@ pub spec fn Absence.touches(self, dates: Period, week: Int) -> Bool {
 }
 
 // Returns the first week that it touches, and the one after the last.
-fn Absence.weeks_in(self, dates: Period) -> (Int, Int) {
+pub fn Absence.weeks_in(self, dates: Period) -> (Int, Int) {
   (max(dates.week_of(@first_day), 0), min(dates.week_of(@last_day) + 1, dates.weeks))
 }
 

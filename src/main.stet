@@ -3,13 +3,14 @@ import cli
 import io
 import time { Date }
 import ./agreement { Agreement }
-import ./away
-import ./calendar
+import ./away { Absence }
+import ./calendar { Calendar }
 import ./cycle
 import ./period { Period }
 import ./report
 import ./rota
 import ./sheet
+import ./unkept
 
 const long_cycle_weeks = 520  // about ten years
 
@@ -73,6 +74,15 @@ fn warn_if_long(length: cycle.Length) {
   }
 }
 
+// These come before the printout, so that they aren't lost if its reader goes away.
+fn note_unkept_names(dated: Calendar, absences: [Absence]) {
+  for week, notes in unkept.by_week(dated, absences) {
+    for pair, reason in notes {
+      io.print_error("rota: note: {report.of_unkept(dated, week, pair, reason)}")
+    }
+  }
+}
+
 fn rota_for(table: Str, request: Request?) -> Text {
   agreed = sheet.parse(table) catch e { fail Refused { reasons: [e.message] } }
   printout_for(agreed, table, request) catch e {
@@ -86,7 +96,7 @@ fn rota_for(table: Str, request: Request?) -> Text {
   }
 }
 
-// Every refusal comes before the note and the work.
+// Every refusal comes before the notes and the work.
 fn printout_for(agreed: Agreement, table: Str, request: Request?) -> Text {
   length = rota.cycle_length(agreed)
   some(wanted) = request else {
@@ -106,7 +116,9 @@ fn printout_for(agreed: Agreement, table: Str, request: Request?) -> Text {
 
   warn_if_long(length)
   arranged = away.arrangements_by_week(absences, agreed.people.size, wanted.dates)
-  report.of_calendar(calendar.of(rota.plan(agreed), wanted.dates, weeks_away, arranged))
+  dated = calendar.of(rota.plan(agreed), wanted.dates, weeks_away, arranged)
+  note_unkept_names(dated, absences)
+  report.of_calendar(dated)
 }
 
 fn read_request(dates: Period, away_file: cli.File?) -> Request {

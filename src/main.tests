@@ -577,6 +577,8 @@ test "a named stand-in takes each shift of a long spell, however far ahead they 
   })
 }
 
+fn note(day: Str, what: Str) -> Text { "rota: note: in the week of {day}, {what}\n" }
+
 test "only the first row that names a stand-in for a week counts" with scenarios {
   with_tool(() => {
     away = "Ann, 2027-01-11, 2027-01-12,\nAnn, 2027-01-16, , Dev\nAnn, 2027-01-13, , Ben\n"
@@ -604,7 +606,8 @@ test "only the first row that names a stand-in for a week counts" with scenarios
         Dev     Fri*     1/4      2    3/2       0     +1
 
         """
-    expect run_calendar(quarters, away, 4) == CommandResult { stdout }
+    stderr = note("2027-01-11", "Ben isn't standing in for Ann: an earlier row names Dev")
+    expect run_calendar(quarters, away, 4) == CommandResult { stdout, stderr }
   })
 }
 
@@ -636,7 +639,8 @@ test "a name does nothing in a week with no shift to take" with scenarios {
         Dev     Fri*     1/4      1    3/4       0      0
 
         """
-    expect run_calendar(quarters, away, 4) == CommandResult { stdout }
+    stderr = note("2027-01-18", "Dev isn't standing in for Ann: the cycle gives Ann no shift then")
+    expect run_calendar(quarters, away, 4) == CommandResult { stdout, stderr }
   })
 }
 
@@ -675,8 +679,6 @@ test "the rest of a shift is covered around a named stand-in" with scenarios {
     expect run_calendar(pairs, away, 3) == CommandResult { stdout }
   })
 }
-
-fn note(day: Str, what: Str) -> Text { "rota: note: in the week of {day}, {what}\n" }
 
 test "a name that's passed over gets a note" with scenarios {
   with_tool(() => {
@@ -754,6 +756,60 @@ test "a name for a turn that only came from paying back gets a note" with scenar
         """
     stderr = note("2027-01-25", "Fay isn't standing in for Ann: the cycle gives Ann no shift then")
     expect run_calendar(pairs, away, 4) == CommandResult { stdout, stderr }
+  })
+}
+
+// The cycle of `pairs` is Ben + Eve, then Dev + Fay, then Ann + Cat.
+test "notes go by week and then by row, with one for each pair" with scenarios {
+  with_tool(() => {
+    away = """
+        Dev, 2027-01-04, 2027-02-01, Fay
+        Eve, 2027-01-04, , Cat
+        Ben, 2027-01-04, , Cat
+        Ben, 2027-01-05, , Cat
+        Eve, 2027-01-05, , Cat
+        Eve, 2027-01-06, , Ann
+        Cat, 2027-01-18, , Ann
+        Ann, 2027-01-18, , Cat
+        """
+    expect run_calendar(pairs, away, 5).stderr
+      == [
+        note("2027-01-04", "Cat isn't standing in for Ben: Cat is taking Eve's place"),
+        note(
+          "2027-01-04",
+          "Ann isn't standing in for Eve: an earlier row names Cat, though Ann is on that shift anyway",
+        ),
+        note(
+          "2027-01-11",
+          "Fay isn't standing in for Dev: the cycle already has Fay on that shift",
+        ),
+        note("2027-01-18", "Ann isn't standing in for Cat: Ann is away too"),
+        note("2027-01-18", "Cat isn't standing in for Ann: Cat is away too"),
+        note(
+          "2027-02-01",
+          "Fay isn't standing in for Dev: the cycle already has Fay on that shift",
+        ),
+      ].join("")
+  })
+}
+
+test "only a row's weeks in the calendar count toward its notes" with scenarios {
+  with_tool(() => {
+    away = "Ann, 2026-12-01, 2027-02-01, Ben\nCat, 2026-12-01, , Dev\nCat, 2027-01-25, , Dev"
+    expect run_calendar(pairs, away, 2).stderr
+      == note("2027-01-04", "Ben isn't standing in for Ann: the cycle gives Ann no shift then")
+    expect run_calendar(pairs, away, 3).stderr == ""
+  })
+}
+
+test "a stand-in who can't be spared gets a note, but a refusal gets none" with scenarios {
+  with_tool(() => {
+    table = ",Fri,Sun\nneeds,1,1\nAnn,1/2,1/2\nBen,1/4,1/2\nCat,1/4"
+    run = run_calendar(table, "Ann, 2027-01-04, 2027-01-31, Ben", 4)
+    expect run.exit_code == 0
+    expect run.stderr.count("Ben isn't standing in for Ann: Ben is needed on another shift\n") == 2
+    expect run_calendar(table, "Ann, 2027-01-04, 2027-01-31, Ben\nCat, 2027-01-25", 4)
+      == refused("rota: the week of 2027-01-25 has too few people for Fri, Sun\n")
   })
 }
 

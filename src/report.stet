@@ -1,6 +1,7 @@
 // Puts a rota, or the reasons that there isn't one, into words.
 import unicode
 import ./agreement { Agreement, Shift, Weeks }
+import ./away { Arrangement }
 import ./balance
 import ./calendar { Calendar, Shortage }
 import ./cycle
@@ -10,6 +11,7 @@ import ./roster { Roster }
 import ./rota { Rota }
 import ./standing
 import ./total
+import ./unkept
 
 const drift_heading = """
     How far ahead of or behind their share each person ever gets, in shifts,
@@ -163,6 +165,25 @@ pub fn of_too_long(agreed: Agreement, refusal: cycle.TooLong) -> Text {
 pub fn of_shortage(agreed: Agreement, dates: Period, shortage: Shortage) -> Text {
   names = shortage.shifts.map(at => agreed.shifts[at].name).join(", ")
   "the week of {dates.start_of(shortage.week)} has too few people for {names}"
+}
+
+pub fn of_unkept(dated: Calendar, week: Size, pair: Arrangement, reason: unkept.Reason) -> Text {
+  people = dated.planned.agreed.people
+  person = people[pair.person].name
+  stand_in = people[pair.stand_in].name
+  why: Text = match reason {
+    :no_shift => "the cycle gives {person} no shift then"
+    :earlier_row(named, false) => "an earlier row names {people[named].name}"
+    :earlier_row(named, true) =>
+      "an earlier row names {people[named].name}, though {stand_in} is on that shift anyway"
+    :away_too => "{stand_in} is away too"
+    :no_share => "{stand_in} has no share of that shift"
+    :already_on => "the cycle already has {stand_in} on that shift"
+    :taking_other(other) => "{stand_in} is taking {people[other].name}'s place"
+    :needed_elsewhere => "{stand_in} is needed on another shift"
+  }
+
+  "in the week of {dated.dates.start_of(week)}, {stand_in} isn't standing in for {person}: {why}"
 }
 
 // Writes a fraction in its lowest terms.

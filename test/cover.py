@@ -278,9 +278,9 @@ def main():
         audit(rng, team, days, with_names(rng, team, spells))
         audit(rng, team, days, list(clashes(rng, team, days)))
     kinds = ["name kept", "name unusable", "named twice", "name gave way"]
-    assert all(seen[kind] >= 30 for kind in kinds), seen
-    reasons = [kind for kind in seen if "{" in kind]
-    assert len(reasons) == 8 and all(seen[kind] >= 10 for kind in [*reasons, "noted already"]), seen
+    kinds += [kind for kind in seen if "{" in kind and "anyway" not in kind]  # reasons in notes
+    assert len(kinds) == 11 and all(seen[kind] >= 30 for kind in kinds), seen
 
 
-main()
+if __name__ == "__main__":
+    main()
