@@ -759,6 +759,43 @@ test "a name for a turn that only came from paying back gets a note" with scenar
   })
 }
 
+test "paying back leaves on a named stand-in whom the cycle already has on" with scenarios {
+  with_tool(() => {
+    away = "Dev,2027-01-11,,Ben\nAnn,2027-01-18,,Ben\nEve,2027-01-25,,Ben\n"
+    stdout = """
+        The shortest cycle is 3 weeks.
+
+        Week of     Sun
+        2027-01-04  Ben + Eve
+        2027-01-11  Ben + Fay
+        2027-01-18  Ben + Cat
+        2027-01-25  Ann + Ben
+
+        Changes from the cycle:
+
+        Week of     Shift  Off  On
+        2027-01-11  Sun    Dev  Ben
+        2027-01-18  Sun    Ann  Ben
+        2027-01-25  Sun    Eve  Ann
+
+        How far ahead of or behind their share each person ever gets, in shifts,
+        counting from week 1 to the end of any week:
+
+        Person  Shift  Share  Turns  Ahead  Behind  Extra
+        Ann     Sun      1/3      1      0       1      0
+        Ben     Sun      1/3      4    8/3       0     +2
+        Cat     Sun      1/3      1      0     2/3      0
+        Dev     Sun      1/3      0      0     4/3     -1
+        Eve     Sun      1/3      1    2/3     1/3     -1
+        Fay     Sun      1/3      1    1/3     1/3      0
+
+        """
+    stderr =
+      note("2027-01-25", "Ben isn't standing in for Eve: the cycle already has Ben on that shift")
+    expect run_calendar(pairs, away, 4) == CommandResult { stdout, stderr }
+  })
+}
+
 // The cycle of `pairs` is Ben + Eve, then Dev + Fay, then Ann + Cat.
 test "notes go by week and then by row, with one for each pair" with scenarios {
   with_tool(() => {
