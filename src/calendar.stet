@@ -83,7 +83,34 @@ fn next_week(planned: Rota, earlier: [Roster], is_away: [Bool], arranged: [Arran
     keeps_names(result, planned.week(earlier.size), arranged)
   }
 
+  claim keeps_named_on(
+    with_cover(planned, earlier, extras_after(planned, earlier), is_away, arranged),
+    result,
+    planned.week(earlier.size),
+    arranged,
+  )
+
   extras = extras_after(planned, earlier)
+  week = with_cover(planned, earlier, extras, is_away, arranged)
+  paid_back(planned.agreed, week, planned.week(earlier.size), extras, is_away)
+}
+
+// The week after `earlier`, before any paying back.
+fn with_cover(
+  planned: Rota,
+  earlier: [Roster],
+  extras: [List<Int>],
+  is_away: [Bool],
+  arranged: [Arrangement],
+) -> Roster {
+  proved require is_away.size == planned.agreed.people.size
+  proved require roster.can_be_filled(planned.agreed, is_away)
+  claim result.suits(planned.agreed, is_away)
+  claim if not is_away.has(true) { result == planned.week(earlier.size) }
+  claim if is_all_arranged(planned.agreed, planned.week(earlier.size), is_away, arranged) {
+    keeps_names(result, planned.week(earlier.size), arranged)
+  }
+
   usual = planned.week(earlier.size)
   usable = arranged.filter(pair => is_usable(pair, planned.agreed, usual, is_away))
   prove if not is_away.has(true) { usable.is_empty() }
@@ -96,7 +123,7 @@ fn next_week(planned: Rota, earlier: [Roster], is_away: [Bool], arranged: [Arran
     Cost { ..cost, named: -1, named_ranks: rank }
   })
 
-  paid_back(planned.agreed, attempt.week, usual, extras, is_away)
+  attempt.week
 }
 
 // A stand-in who is already on the shift can't take a second place on it.

@@ -75,13 +75,16 @@ def best_covers(team, at, previous, extras, away, names):
     return [week for week in ranked if score(week) == score(ranked[0])]
 
 
-def paid_back(team, week, usual, extras, away):
-    week = dict(week)
+def paid_back(team, week, usual, extras, away, names):
+    week, agreed = dict(week), {(p, usual.get(person)) for person, p in names.items()}
     for shift in range(len(team.needs)):
         for giver in sorted(crew(week, shift)):
             owed = [(extras[p, shift], p) for p in range(len(team.shares))
                     if extras[p, shift] < 0 and p not in away and p not in week]
             if usual.get(giver) == shift and extras[giver, shift] > 0 and owed:
+                if (giver, shift) in agreed:
+                    seen["left on"] += 1
+                    continue
                 week[min(owed)[1]] = week.pop(giver)
                 seen["paid back"] += 1
     return week
@@ -184,8 +187,10 @@ def audit_printout(team, days, spells, output, tries_every_roster):
         assert all(team.shares[p][shift] and p not in away for p, shift in week.items())
         if tries_every_roster:
             previous = weeks[at - 1] if at else {}
-            covers = best_covers(team, at, previous, extras, away, names_in(day, spells))
-            assert week in [paid_back(team, cover, usual, extras, away) for cover in covers], day
+            names = names_in(day, spells)
+            covers = best_covers(team, at, previous, extras, away, names)
+            paid = [paid_back(team, cover, usual, extras, away, names) for cover in covers]
+            assert week in paid, day
             seen["moved"] += any(usual.get(p, shift) != shift for p, shift in covers[0].items())
         extras.update(week.items())
         extras.subtract(usual.items())

@@ -1,9 +1,10 @@
 #!/usr/bin/env python3
 """Audits calendars as cover.py does, where two people are away for long, in rows that overlap."""
+import itertools
 import random
 from datetime import date, timedelta
 
-from cover import audit, new_team, seen, with_names
+from cover import audit, crew, new_team, seen, with_names
 
 
 def long_spells(rng, team, days):
@@ -14,6 +15,15 @@ def long_spells(rng, team, days):
             for first in firsts]
 
 
+def days_off(rng, team, days):
+    """Has people away for a day, who name someone that the cycle has on the same shift."""
+    for day, usual in zip(days, itertools.cycle(team.cycle)):
+        on_shift = sorted(crew(usual, rng.randrange(len(team.needs))))
+        if len(on_shift) > 1:
+            person, p = rng.sample(on_shift, 2)
+            yield person, day, day, p
+
+
 def main():
     rng = random.Random(1)
     days = [date(2027, 1, 4) + timedelta(7 * week) for week in range(32)]
@@ -21,7 +31,9 @@ def main():
         needs = [rng.choice([1, 1, 2]) for _ in range(rng.randint(1, 2))]
         team = new_team(rng, sum(needs) + rng.randint(2, 3), needs, rng.randint(3, 12))
         audit(rng, team, days, with_names(rng, team, long_spells(rng, team, days)))
+        audit(rng, team, days, list(days_off(rng, team, days)))
     kinds = ["noted already", "an earlier row names {other}, though {p} is on that shift anyway"]
+    kinds += ["left on"]
     assert all(seen[kind] >= 30 for kind in kinds), seen
 
 

@@ -82,6 +82,20 @@ spec fn keeps_names(week: Roster, usual: Roster, arranged: [Arrangement]) -> Boo
   }
 }
 
+// Whoever was on a shift that they were named for is still on it.
+spec fn keeps_named_on(
+  before: Roster,
+  after: Roster,
+  usual: Roster,
+  arranged: [Arrangement],
+) -> Bool {
+  every pair in arranged {
+    if usual.duties.get(pair.person) is some(:on(shift)) and before.has_on(pair.stand_in, shift) {
+      after.has_on(pair.stand_in, shift)
+    }
+  }
+}
+
 spec fn are_swaps(usable: [Arrangement], usual: Roster) -> Bool {
   are_one_to_one(usable) and every pair in usable {
     usual.duties.get(pair.person) is some(:on(_)) and usual.duties.get(pair.stand_in) is some(:off)
