@@ -66,6 +66,8 @@ None.
 - In a week when the stand-in is away too, has no share of the shift, or already has a place on that
   same shift in the cycle, the name is passed over and cover is chosen as usual. So it is if the
   week couldn't be filled with them there.
+- A stand-in who's already on the shift is only kept from being taken off it by paying back. Cover
+  can still move them to another shift, and so can someone else's name.
 - If a week's names can't all be kept, as when two people name one stand-in, as many as possible
   are. Earlier rows win a tie: the week's usable names are numbered in the file's order, and those
   with the lowest total are kept. The four rules of cover settle what's left.

@@ -168,6 +168,9 @@ A name is passed over, and cover is chosen as usual, in a week when:
 - it clashes with other names, as when two people name one stand-in. As many names as possible are
   kept, and earlier rows win a tie.
 
+A stand-in whom the cycle already has on that shift has still agreed to work it, so paying back
+doesn't take them off it that week.
+
 A name that isn't kept gets a note on standard error, and the exit code is still 0. Look in the
 changes to see who covers instead.
 
@@ -219,7 +222,8 @@ The calendar:
   so are the notes' reasons, their order, and those for a row with no shift.
 - Every turn counts toward a person's extra, a named stand-in's too. That it's then paid back is
   only tested.
-- Paying back only takes someone off a shift that the cycle gave them, so it never undoes cover.
+- Paying back only takes someone off a shift that the cycle gave them, so it never undoes cover. Nor
+  does it take anyone off a shift that they're named for, by a name that counts.
 - A calendar's turns, and its figures for ahead and behind, are true of its weeks in the same way as
   the cycle's, though they needn't end level.
 

@@ -92,7 +92,7 @@ fn next_week(planned: Rota, earlier: [Roster], is_away: [Bool], arranged: [Arran
 
   extras = extras_after(planned, earlier)
   week = with_cover(planned, earlier, extras, is_away, arranged)
-  paid_back(planned.agreed, week, planned.week(earlier.size), extras, is_away)
+  paid_back(planned.agreed, week, planned.week(earlier.size), extras, is_away, arranged)
 }
 
 // The week after `earlier`, before any paying back.
@@ -209,11 +209,13 @@ fn paid_back(
   usual: Roster,
   extras: [List<Int>],
   is_away: [Bool],
+  arranged: [Arrangement],
 ) -> Roster {
   proved require week.suits(agreed, is_away) and extras.size == agreed.people.size
   proved require owes_only_sharers(extras, agreed)
   claim result.suits(agreed, is_away)
   claim if are_all_level(extras) { result == old week }
+  claim keeps_named_on(old week, result, usual, arranged)
 
   // A stand-in, named or not, never hands the shift on.
   claim every person, duty in (old week).duties {
@@ -221,17 +223,33 @@ fn paid_back(
   }
 
   for shift in 0..agreed.shifts.size {
+    invariant week.suits(agreed, is_away)
+
     for giver, duty in usual.duties {
+      invariant week.suits(agreed, is_away)
+      invariant keeps_named_on(old week, week, usual, arranged)
+
       if not duty.is_on(shift) or week.duties[giver] != duty or extras[giver][shift] <= 0 {
         continue
       }
 
+      if is_named_for(giver, duty, usual, arranged) { continue }
       taker = most_owed(week, shift, extras, is_away) else break
       week.duties.swap(giver, taker)
+      prove week.is_allowed(agreed, is_away)
     }
   }
 
   week
+}
+
+// Whether they've agreed to work this duty. That holds even if the name was passed over.
+fn is_named_for(person: Int, duty: Duty, usual: Roster, arranged: [Arrangement]) -> Bool {
+  claim result == any pair in arranged {
+    pair.stand_in == person and usual.duties.get(pair.person) == duty
+  }
+
+  arranged.any(pair => pair.stand_in == person and usual.duties[pair.person] == duty)
 }
 
 // Of those who are free and are owed the shift, returns the first with the lowest extra.
@@ -239,8 +257,10 @@ fn most_owed(week: Roster, shift: Size, extras: [List<Int>], is_away: [Bool]) ->
   claim if result is some(person) {
     0 <= person < week.duties.size
       and week.duties[person] == :off
-      and not is_away[person]
-      and extras[person][shift] < 0
+      and is_away.get(person) is some(false)
+      and extras.get(person) is some(row)
+      and row.get(shift) is some(turns)
+      and turns < 0
   }
 
   var found: Int? = none, lowest = 0

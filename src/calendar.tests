@@ -51,10 +51,16 @@ test "with nobody away the calendar is the cycle" (drawn: Solvable) {
 }
 
 // `extras` has a row for each person, and `away` has their positions.
-fn after_paying(week: Str, usual: Str, extras: [List<Int>], away: [Int] = []) -> List<Roster> {
+fn after_paying(
+  week: Str,
+  usual: Str,
+  extras: [List<Int>],
+  away: [Int] = [],
+  arranged: [Arrangement] = [],
+) -> List<Roster> {
   agreed = agreement_of(extras[0].map(_ => 1), extras.map(row => row.map(_ => (1, 4))))
   is_away = List.filled_by(extras.size, person => away.has(person))
-  [paid_back(agreed, cycle_of(week)[0], cycle_of(usual)[0], extras, is_away)]
+  [paid_back(agreed, cycle_of(week)[0], cycle_of(usual)[0], extras, is_away, arranged)]
 }
 
 test "a shift is paid back to the lowest extra, and then to the first in the table" {
@@ -76,6 +82,13 @@ test "nobody is paid back while they're away or on a shift, or if they aren't ow
 test "handing a shift over frees someone for a later shift, but not for an earlier one" {
   expect after_paying("01-", "01-", [[1, -1], [0, 1], [-1, 0]]) == cycle_of("1-0")
   expect after_paying("10-", "10-", [[-1, 1], [1, 0], [0, -1]]) == cycle_of("-01")
+}
+
+test "a name only keeps someone on the shift that it's for, and the next person pays instead" {
+  extras: List<List<Int>> = [[0], [1], [1], [0], [-1], [0]]
+  (person, paid) = each((0, "-0-00-"), (5, "--000-"))
+  named = Arrangement { person, stand_in: 1 }
+  expect after_paying("-000--", "000---", extras, [0, 5], [named]) == cycle_of(paid)
 }
 
 // Covers the first of these weeks, for a team whose shares are what they come to. Each pair is

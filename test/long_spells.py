@@ -10,7 +10,7 @@ from cover import audit, crew, new_team, seen, with_names
 def long_spells(rng, team, days):
     """Has them away in the first half, so that much is left to pay back in the second."""
     people = rng.sample(range(len(team.shares)), 2)
-    firsts = [rng.choice(days[:len(days) // 4]) for _ in range(rng.randint(2, 5))]
+    firsts = [rng.choice(days[:len(days) // 4]) for _ in range(rng.randint(3, 7))]
     return [(rng.choice(people), first, first + timedelta(rng.randrange(2 * len(days))), None)
             for first in firsts]
 
