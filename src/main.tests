@@ -502,6 +502,181 @@ test "a calendar can end with turns owed" with scenarios {
   })
 }
 
+test "after two hard weeks, a hard shift stays owed" with scenarios {
+  with_tool(() => {
+    table = "name,Fri\nneeds,1\nhard,yes\nAnn,1/3\nBen,1/3\nCat,1/3\n"
+    away = "Ann,2027-01-04,2027-07-04\n"
+    stdout = """
+        The shortest cycle is 3 weeks. Hard shifts are marked *.
+
+        Week of     Fri*
+        2027-01-04  Cat
+        2027-01-11  Ben
+        2027-01-18  Ben
+        2027-01-25  Cat
+        2027-02-01  Cat
+        2027-02-08  Ben
+        2027-02-15  Cat
+        2027-02-22  Ben
+        2027-03-01  Ben
+        2027-03-08  Cat
+        2027-03-15  Cat
+        2027-03-22  Ben
+        2027-03-29  Cat
+        2027-04-05  Ben
+        2027-04-12  Ben
+        2027-04-19  Cat
+        2027-04-26  Cat
+        2027-05-03  Ben
+        2027-05-10  Cat
+        2027-05-17  Ben
+        2027-05-24  Ben
+        2027-05-31  Cat
+        2027-06-07  Cat
+        2027-06-14  Ben
+        2027-06-21  Cat
+        2027-06-28  Ben
+        2027-07-05  Ann
+        2027-07-12  Ann
+        2027-07-19  Ann
+        2027-07-26  Ben
+        2027-08-02  Ann
+        2027-08-09  Ann
+        2027-08-16  Ben
+        2027-08-23  Ann
+        2027-08-30  Ann
+        2027-09-06  Ben
+        2027-09-13  Ann
+        2027-09-20  Ann
+        2027-09-27  Ben
+        2027-10-04  Cat
+        2027-10-11  Ann
+        2027-10-18  Ann
+        2027-10-25  Cat
+        2027-11-01  Ann
+        2027-11-08  Ann
+        2027-11-15  Cat
+        2027-11-22  Ann
+        2027-11-29  Ann
+        2027-12-06  Cat
+        2027-12-13  Ann
+        2027-12-20  Ann
+        2027-12-27  Cat
+
+        Changes from the cycle:
+
+        Week of     Shift  Off  On
+        2027-01-11  Fri*   Ann  Ben
+        2027-02-01  Fri*   Ann  Cat
+        2027-02-22  Fri*   Ann  Ben
+        2027-03-15  Fri*   Ann  Cat
+        2027-04-05  Fri*   Ann  Ben
+        2027-04-26  Fri*   Ann  Cat
+        2027-05-17  Fri*   Ann  Ben
+        2027-06-07  Fri*   Ann  Cat
+        2027-06-28  Fri*   Ann  Ben
+        2027-07-05  Fri*   Ben  Ann
+        2027-07-12  Fri*   Cat  Ann
+        2027-08-02  Fri*   Cat  Ann
+        2027-08-23  Fri*   Cat  Ann
+        2027-09-13  Fri*   Cat  Ann
+        2027-10-18  Fri*   Ben  Ann
+        2027-11-08  Fri*   Ben  Ann
+        2027-11-29  Fri*   Ben  Ann
+        2027-12-20  Fri*   Ben  Ann
+
+        How far ahead of or behind their share each person ever gets, in shifts,
+        counting from week 1 to the end of any week:
+
+        Person  Shift  Share  Turns  Ahead  Behind  Extra
+        Ann     Fri*     1/3     17      0    26/3      0
+        Ben     Fri*     1/3     17   13/3     1/3      0
+        Cat     Fri*     1/3     18   14/3       0      0
+
+        """
+    expect run_calendar(table, away, 52) == CommandResult { stdout }
+  })
+}
+
+test "after two hard weeks, a hard shift goes to the next person who's owed it" with scenarios {
+  with_tool(() => {
+    table = "name,Fri\nneeds,1\nhard,yes\nAnn,1/5\nBen,1/5\nCat,1/5\nDev,1/5\nEve,1/5\n"
+    away = "Ann,2027-01-04,2027-06-27\nBen,2027-05-24,2027-07-11\n"
+    stdout = """
+        The shortest cycle is 5 weeks. Hard shifts are marked *.
+
+        Week of     Fri*
+        2027-01-04  Ben
+        2027-01-11  Dev
+        2027-01-18  Cat
+        2027-01-25  Dev
+        2027-02-01  Eve
+        2027-02-08  Ben
+        2027-02-15  Eve
+        2027-02-22  Cat
+        2027-03-01  Dev
+        2027-03-08  Eve
+        2027-03-15  Ben
+        2027-03-22  Dev
+        2027-03-29  Cat
+        2027-04-05  Dev
+        2027-04-12  Eve
+        2027-04-19  Ben
+        2027-04-26  Eve
+        2027-05-03  Cat
+        2027-05-10  Dev
+        2027-05-17  Eve
+        2027-05-24  Cat
+        2027-05-31  Dev
+        2027-06-07  Cat
+        2027-06-14  Dev
+        2027-06-21  Eve
+        2027-06-28  Cat
+        2027-07-05  Ann
+        2027-07-12  Ann
+        2027-07-19  Ben
+        2027-07-26  Ann
+        2027-08-02  Ben
+        2027-08-09  Ann
+        2027-08-16  Ann
+        2027-08-23  Ben
+        2027-08-30  Ann
+        2027-09-06  Ben
+        2027-09-13  Ann
+        2027-09-20  Cat
+
+        Changes from the cycle:
+
+        Week of     Shift  Off  On
+        2027-01-11  Fri*   Ann  Dev
+        2027-02-15  Fri*   Ann  Eve
+        2027-03-22  Fri*   Ann  Dev
+        2027-04-26  Fri*   Ann  Eve
+        2027-05-24  Fri*   Ben  Cat
+        2027-05-31  Fri*   Ann  Dev
+        2027-06-28  Fri*   Ben  Cat
+        2027-07-12  Fri*   Cat  Ann
+        2027-07-19  Fri*   Dev  Ben
+        2027-07-26  Fri*   Eve  Ann
+        2027-08-16  Fri*   Cat  Ann
+        2027-08-23  Fri*   Dev  Ben
+        2027-08-30  Fri*   Eve  Ann
+
+        How far ahead of or behind their share each person ever gets, in shifts,
+        counting from week 1 to the end of any week:
+
+        Person  Shift  Share  Turns  Ahead  Behind  Extra
+        Ann     Fri*     1/5      7      0    26/5     -1
+        Ben     Fri*     1/5      8    4/5     8/5      0
+        Cat     Fri*     1/5      8    9/5     2/5      0
+        Dev     Fri*     1/5      8   16/5     1/5     +1
+        Eve     Fri*     1/5      7      2     4/5      0
+
+        """
+    expect run_calendar(table, away, 38) == CommandResult { stdout }
+  })
+}
+
 const quarters = "name,Fri\nneeds,1\nhard,yes\nAnn,1/4\nBen,1/4\nCat,1/4\nDev,1/4\n"
 
 test "a named stand-in takes the shift, and is paid back" with scenarios {
