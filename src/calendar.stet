@@ -83,12 +83,9 @@ fn next_week(planned: Rota, earlier: [Roster], is_away: [Bool], arranged: [Arran
     keeps_names(result, planned.week(earlier.size), arranged)
   }
 
-  claim keeps_named_on(
-    with_cover(planned, earlier, extras_after(planned, earlier), is_away, arranged),
-    result,
-    planned.week(earlier.size),
-    arranged,
-  )
+  spec unpaid = with_cover(planned, earlier, extras_after(planned, earlier), is_away, arranged)
+  claim keeps_named_on(unpaid, result, planned.week(earlier.size), arranged)
+  claim adds_no_third_hard_week(planned.agreed, earlier, unpaid, result)
 
   extras = extras_after(planned, earlier)
   week = with_cover(planned, earlier, extras, is_away, arranged)

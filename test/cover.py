@@ -75,7 +75,13 @@ def best_covers(team, at, previous, extras, away, names):
     return [week for week in ranked if score(week) == score(ranked[0])]
 
 
-def paid_back(team, week, usual, extras, away, names):
+def worn_out(team, earlier):
+    """Returns those who worked a hard shift in each of the last two weeks."""
+    turns = Counter(p for week in earlier[-2:] for p, shift in week.items() if shift < team.hard)
+    return {p for p in turns if turns[p] == 2}
+
+
+def paid_back(team, week, usual, extras, away, names, worn):
     week, agreed = dict(week), {(p, usual.get(person)) for person, p in names.items()}
     for shift in range(len(team.needs)):
         for giver in sorted(crew(week, shift)):
@@ -85,8 +91,12 @@ def paid_back(team, week, usual, extras, away, names):
                 if (giver, shift) in agreed:
                     seen["left on"] += 1
                     continue
-                week[min(owed)[1]] = week.pop(giver)
-                seen["paid back"] += 1
+                rested = [(extra, p) for extra, p in owed if shift >= team.hard or p not in worn]
+                if min(owed) not in rested:
+                    seen["next in line" if rested else "stayed owed"] += 1
+                if rested:
+                    week[min(rested)[1]] = week.pop(giver)
+                    seen["paid back"] += 1
     return week
 
 
@@ -185,11 +195,14 @@ def audit_printout(team, days, spells, output, tries_every_roster):
         away = away_in(day, spells)
         assert [len(crew(week, shift)) for shift in range(len(team.needs))] == team.needs
         assert all(team.shares[p][shift] and p not in away for p, shift in week.items())
+        worn = worn_out(team, weeks[:at])
+        if not away & usual.keys():  # There's nothing to cover, so any change is paying back.
+            assert all(usual.get(p) == week[p] for p in worn & week.keys() if week[p] < team.hard)
         if tries_every_roster:
             previous = weeks[at - 1] if at else {}
             names = names_in(day, spells)
             covers = best_covers(team, at, previous, extras, away, names)
-            paid = [paid_back(team, cover, usual, extras, away, names) for cover in covers]
+            paid = [paid_back(team, cover, usual, extras, away, names, worn) for cover in covers]
             assert week in paid, day
             seen["moved"] += any(usual.get(p, shift) != shift for p, shift in covers[0].items())
         extras.update(week.items())

@@ -33,7 +33,7 @@ def main():
         audit(rng, team, days, with_names(rng, team, long_spells(rng, team, days)))
         audit(rng, team, days, list(days_off(rng, team, days)))
     kinds = ["noted already", "an earlier row names {other}, though {p} is on that shift anyway"]
-    kinds += ["left on"]
+    kinds += ["left on", "next in line", "stayed owed"]
     assert all(seen[kind] >= 30 for kind in kinds), seen
 
 

@@ -96,6 +96,29 @@ spec fn keeps_named_on(
   }
 }
 
+spec fn works_hard_shift(agreed: Agreement, week: Roster?, person: Int) -> Bool {
+  week is some(worked)
+    and worked.duties.get(person) is some(:on(at))
+    and agreed.shifts.get(at) is some(shift)
+    and shift.is_hard
+}
+
+// Whoever has a hard shift in `after`, straight after two hard weeks, already had it in `before`.
+spec fn adds_no_third_hard_week(
+  agreed: Agreement,
+  earlier: [Roster],
+  before: Roster,
+  after: Roster,
+) -> Bool {
+  every person, duty in after.duties {
+    if works_hard_shift(agreed, earlier.get(earlier.size - 2), person)
+        and works_hard_shift(agreed, earlier.get(earlier.size - 1), person)
+        and works_hard_shift(agreed, after, person) {
+      before.duties.get(person) == duty
+    }
+  }
+}
+
 spec fn are_swaps(usable: [Arrangement], usual: Roster) -> Bool {
   are_one_to_one(usable) and every pair in usable {
     usual.duties.get(pair.person) is some(:on(_)) and usual.duties.get(pair.stand_in) is some(:off)
