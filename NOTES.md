@@ -22,6 +22,7 @@ None.
 12. My turn as a named stand-in is counted, and paid back, like any other cover.
 13. If I'm away from my shift in the cycle and my named stand-in doesn't take my place, a note says
     so.
+14. Paying back never gives me a hard shift straight after two hard weeks.
 
 ## Other rules
 - A share is a fraction of the weeks: "half of the Sundays" is one Sunday in two, however many
@@ -77,5 +78,6 @@ None.
 - Notes on names come after any note on a long cycle, and before the printout.
 - In choosing cover, week 1 has no previous week. The cycle's next week counts even if it's past the
   calendar's end, or the stand-in will be away for it.
+- Nobody has had two hard weeks before a calendar's week 3, whatever the cycle ends with.
 - Someone who hands a shift over is free to be paid back on a later shift of the same week.
 - In a row for several shifts together, the extra is the sum of the extras of those shifts.

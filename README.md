@@ -114,8 +114,12 @@ stand-ins, the choice goes by:
 
 Then cover is paid back, going through the shifts and their people in table order. Someone who isn't
 a stand-in, and whose extra of their shift is above 0, hands it to whoever is free and has the
-lowest extra of it below 0. A tie goes to the first in the table. Paying back outranks the spread,
-so it can give someone hard shifts two weeks running.
+lowest extra of it below 0. A tie goes to the first in the table. Nobody is paid back on a hard
+shift if they worked a hard shift, of any kind, in each of the calendar's previous two weeks. It goes
+to the next person who's owed it, or else isn't handed over, and the turn stays owed.
+
+Paying back can still give someone hard shifts two weeks running. Three hard weeks running can still
+happen too, when the third is their own turn in the cycle, or is cover.
 
     Week of     Friday night*  Saturday night*  Sunday
     2027-01-04  Cat            Dev              Ann + Eve
@@ -224,6 +228,7 @@ The calendar:
   only tested.
 - Paying back only takes someone off a shift that the cycle gave them, so it never undoes cover. Nor
   does it take anyone off a shift that they're named for, by a name that counts.
+- Paying back never gives anyone a hard shift straight after two hard weeks.
 - A calendar's turns, and its figures for ahead and behind, are true of its weeks in the same way as
   the cycle's, though they needn't end level.
 

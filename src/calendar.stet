@@ -89,7 +89,7 @@ fn next_week(planned: Rota, earlier: [Roster], is_away: [Bool], arranged: [Arran
 
   extras = extras_after(planned, earlier)
   week = with_cover(planned, earlier, extras, is_away, arranged)
-  paid_back(planned.agreed, week, planned.week(earlier.size), extras, is_away, arranged)
+  paid_back(planned.agreed, earlier, week, planned.week(earlier.size), extras, is_away, arranged)
 }
 
 // The week after `earlier`, before any paying back.
@@ -202,6 +202,7 @@ fn cost_of(planned: Rota, earlier: [Roster], extras: [List<Int>], person: Int, d
 // Has those who are ahead on their usual shift hand it to those who are owed it.
 fn paid_back(
   agreed: Agreement,
+  earlier: [Roster],
   take week: Roster,
   usual: Roster,
   extras: [List<Int>],
@@ -213,15 +214,21 @@ fn paid_back(
   claim result.suits(agreed, is_away)
   claim if are_all_level(extras) { result == old week }
   claim keeps_named_on(old week, result, usual, arranged)
+  claim adds_no_third_hard_week(agreed, earlier, old week, result)
 
   // A stand-in, named or not, never hands the shift on.
   claim every person, duty in (old week).duties {
     if duty != :off and usual.duties.get(person) != duty { result.duties[person] == duty }
   }
 
+  is_spared_hard = List.filled_by(agreed.people.size, person => {
+    is_away[person] or had_two_hard_weeks(agreed, earlier, person)
+  })
+
   for shift in 0..agreed.shifts.size {
     invariant week.suits(agreed, is_away)
 
+    is_spared = if agreed.shifts[shift].is_hard { is_spared_hard[..] } else { is_away }
     for giver, duty in usual.duties {
       invariant week.suits(agreed, is_away)
       invariant keeps_named_on(old week, week, usual, arranged)
@@ -231,7 +238,7 @@ fn paid_back(
       }
 
       if is_named_for(giver, duty, usual, arranged) { continue }
-      taker = most_owed(week, shift, extras, is_away) else break
+      taker = most_owed(week, shift, extras, is_spared) else break
       week.duties.swap(giver, taker)
       prove week.is_allowed(agreed, is_away)
     }
@@ -249,12 +256,19 @@ fn is_named_for(person: Int, duty: Duty, usual: Roster, arranged: [Arrangement])
   arranged.any(pair => pair.stand_in == person and usual.duties[pair.person] == duty)
 }
 
-// Of those who are free and are owed the shift, returns the first with the lowest extra.
-fn most_owed(week: Roster, shift: Size, extras: [List<Int>], is_away: [Bool]) -> Int? {
+fn had_two_hard_weeks(agreed: Agreement, earlier: [Roster], person: Int) -> Bool {
+  earlier.size >= 2
+    and earlier.last_items(2)
+      .all(week => Scope.hard_shifts.covers(week.duties[person], agreed.shifts))
+}
+
+// Of those who are off, aren't spared the shift and are owed it, returns the first with the lowest
+// extra.
+fn most_owed(week: Roster, shift: Size, extras: [List<Int>], is_spared: [Bool]) -> Int? {
   claim if result is some(person) {
     0 <= person < week.duties.size
       and week.duties[person] == :off
-      and is_away.get(person) is some(false)
+      and is_spared.get(person) is some(false)
       and extras.get(person) is some(row)
       and row.get(shift) is some(turns)
       and turns < 0
@@ -262,7 +276,7 @@ fn most_owed(week: Roster, shift: Size, extras: [List<Int>], is_away: [Bool]) ->
 
   var found: Int? = none, lowest = 0
   for person, duty in week.duties {
-    if duty == :off and not is_away[person] and extras[person][shift] < lowest {
+    if duty == :off and not is_spared[person] and extras[person][shift] < lowest {
       found = person
       lowest = extras[person][shift]
     }

@@ -60,7 +60,7 @@ fn after_paying(
 ) -> List<Roster> {
   agreed = agreement_of(extras[0].map(_ => 1), extras.map(row => row.map(_ => (1, 4))))
   is_away = List.filled_by(extras.size, person => away.has(person))
-  [paid_back(agreed, cycle_of(week)[0], cycle_of(usual)[0], extras, is_away, arranged)]
+  [paid_back(agreed, [], cycle_of(week)[0], cycle_of(usual)[0], extras, is_away, arranged)]
 }
 
 test "a shift is paid back to the lowest extra, and then to the first in the table" {
@@ -89,6 +89,25 @@ test "a name only keeps someone on the shift that it's for, and the next person 
   (person, paid) = each((0, "-0-00-"), (5, "--000-"))
   named = Arrangement { person, stand_in: 1 }
   expect after_paying("-000--", "000---", extras, [0, 5], [named]) == cycle_of(paid)
+}
+
+// Shifts 0 and 1 are hard, and 2 isn't. Person 0 owes `shift` to person 1.
+fn is_paid_back(earlier: Str, shift: Int) -> Bool {
+  needs = [0, 1, 2].map(at => Int(at == shift))
+  agreed = agreement_of(needs, List.filled(2, List.filled(3, (1, 4))), hard: 2)
+  week = cycle_of("{shift}-")[0]
+  extras: List<List<Int>> = [needs, needs.map(turns => -turns)]
+  paid_back(agreed, cycle_of(earlier), week, week, extras, [false, false], []) != week
+}
+
+test "only a hard shift waits, and only after hard shifts of any kind in both the last two weeks" {
+  for earlier in ["-0 -0", "-1 -0", "-- -1 -1"] {
+    expect not is_paid_back(earlier, 0) and is_paid_back(earlier, 2)
+  }
+
+  for earlier in ["", "-0", "-2 -0", "-0 -2", "-0 -0 --", "-0 -- -0", "0- 0-"] {
+    expect is_paid_back(earlier, 0)
+  }
 }
 
 // Covers the first of these weeks, for a team whose shares are what they come to. Each pair is

@@ -32,6 +32,8 @@ def main():
         team = new_team(rng, sum(needs) + rng.randint(2, 3), needs, rng.randint(3, 12))
         audit(rng, team, days, with_names(rng, team, long_spells(rng, team, days)))
         audit(rng, team, days, list(days_off(rng, team, days)))
+        both = rng.sample(range(len(team.shares)), 2)  # They come back owed turns together.
+        audit(rng, team, days, [(person, days[0], days[20], None) for person in both])
     kinds = ["noted already", "an earlier row names {other}, though {p} is on that shift anyway"]
     kinds += ["left on", "next in line", "stayed owed"]
     assert all(seen[kind] >= 30 for kind in kinds), seen
