@@ -1,7 +1,9 @@
 # Notes
 
 ## Open questions about the spec
-None.
+- Should a name with Arabic digits and no right-to-left letter, such as a shift called ١, get
+  left-to-right marks too? Two of those side by side can still be displayed in each other's columns.
+  For now it doesn't, since the owner asked for other names to print as they did.
 
 ## Rules that must always hold
 1. Over one cycle, I work exactly my agreed share of each shift. A calendar may end with turns owed.
@@ -40,8 +42,10 @@ None.
   repeated one is refused. "Dan A" and "Dana" are different.
 - In comparing names, of people or of shifts, the apostrophes U+0027, U+2018, U+2019 and U+02BC are
   one character, and so are the dashes U+002D and U+2010 to U+2014.
-- A cell with a control character or a mark of text direction in it is refused. Other invisible
-  characters, such as a zero-width space, count for nothing, though a name is printed as typed.
+- A cell with a control character in it is refused, or with any mark of text direction but U+200E.
+  That one is dropped as a file is read. Other invisible characters, such as a zero-width space,
+  count for nothing too, though a name is printed with them.
+- Names in notes and refusals get no left-to-right marks, since those aren't part of the printout.
 - A name that could pass for one of the printout's marks is a badly written cell. README.md lists
   them. It's judged as names are compared, so case, space and invisible characters don't hide one.
 - A table with badly written cells is refused for the first of them, with its line. Broken quotes

@@ -64,6 +64,10 @@ It's CSV, with a column for each shift and a row for each person.
 Ann's share comes to a third of a Friday night each week. After week 2 she has worked none, so she's
 2/3 of a shift behind. Everyone is level at the end of the cycle, which then starts again.
 
+A name with a right-to-left letter, as in Hebrew or Arabic, is printed with an invisible left-to-right
+mark (U+200E) on each side, so that it's displayed in its own column. That mark counts for nothing in
+a cell, so a name can be copied from the printout. Other marks of direction are refused.
+
 Shares that can't add up are refused:
 
     $ printf ',Fri,Sun\nneeds,1,1\nAnn,2/3,1/2\nBen,1/3,1/3\n' | tmp/main
@@ -250,11 +254,13 @@ run finishes:
   marks. A test writes random agreements in random layouts, and reads them back.
 - Printing the rota, the figures, and a refusal's lines and the totals in them. So is which rows of
   totals a person gets, and when a long cycle gets a note. test/audit.py, which needs Python, checks
-  the printout against the rules with arithmetic of its own.
+  the printout against the rules with arithmetic of its own. test/direction.py checks which names get
+  left-to-right marks, for every character that Python knows, and that the columns don't move.
 - Reading the options and the away file, which names are passed over, which of the possible rosters
   is chosen as cover, who is paid back, which shifts a refused week names, and printing the
-  calendar, its changes and its `Extra` column. test/cover.py checks random calendars, with and
-  without named stand-ins, against a model that tries every roster.
+  calendar, its changes and its `Extra` column. test/cover.py and test/long_spells.py check
+  random calendars and their notes, with and without named stand-ins, against a model that tries
+  every roster.
 - The spread. A search spaces each person's hard shifts evenly and avoids two weeks running, even
   where the cycle starts again. It gives less weight to spacing the other shifts. It may miss the
   best order, and some shares leave no way to space everyone evenly. test/spread.py measures the

@@ -1,11 +1,11 @@
 // Puts a rota, or the reasons that there isn't one, into words.
-import unicode
 import ./agreement { Agreement, Shift, Weeks }
 import ./away { Arrangement }
 import ./balance
 import ./calendar { Calendar, Shortage }
 import ./cycle
 import ./drift { Scope }
+import ./layout
 import ./period { Period }
 import ./roster { Roster }
 import ./rota { Rota }
@@ -20,14 +20,14 @@ const drift_heading = """
 
 pub fn of_rota(planned: Rota) -> Text {
   rows = week_rows(planned.agreed, planned.weeks, "Week", at => "{at + 1}")
-  weeks = unicode.format_table(rows, [:right])
+  weeks = layout.columns(rows, [:right])
   "{heading(planned)}\n\n{weeks}\n{drift_heading}\n\n{drift_table(planned, planned.weeks)}"
 }
 
 pub fn of_calendar(dated: Calendar) -> Text {
   planned = dated.planned
   rows = week_rows(planned.agreed, dated.weeks, "Week of", at => "{dated.dates.start_of(at)}")
-  weeks = unicode.format_table(rows, [:left])
+  weeks = layout.columns(rows, [:left])
   figures = drift_table(planned, dated.weeks, shows_extra: true)
   "{heading(planned)}\n\n{weeks}\n{changes(dated)}\n{drift_heading}\n\n{figures}"
 }
@@ -39,7 +39,8 @@ fn heading(planned: Rota) -> Text {
 }
 
 fn title(shift: Shift) -> Text {
-  if shift.is_hard { "{shift.name}*" } else { shift.name }
+  name = layout.isolated(shift.name)
+  if shift.is_hard { "{name}*" } else { name }
 }
 
 fn week_rows(
@@ -75,7 +76,7 @@ fn changes(dated: Calendar) -> Text {
   }
 
   if rows.size == 1 { return "No changes from the cycle.\n" }
-  "Changes from the cycle:\n\n{unicode.format_table(rows, [:left])}"
+  "Changes from the cycle:\n\n{layout.columns(rows, [:left])}"
 }
 
 fn is_only_in(week: Roster, other: Roster, person: Int, shift: Int) -> Bool {
@@ -88,9 +89,9 @@ fn staff(agreed: Agreement, week: Roster, shift: Int) -> Text {
 
 // The names are joined by a plus, since a name may have a comma in it.
 fn names_where(agreed: Agreement, is_listed: fn(Int) -> Bool) -> Text {
-  var names = List<Str>()
+  var names = List<Text>()
   for at, person in agreed.people {
-    if is_listed(at) { names.push(person.name) }
+    if is_listed(at) { names.push(layout.isolated(person.name)) }
   }
 
   if names.is_empty() { "-" } else { names.join(" + ") }
@@ -104,7 +105,7 @@ fn drift_table(planned: Rota, weeks: [Roster], shows_extra: Bool = false) -> Tex
   length = planned.weeks.size
   for row in standing.all(planned, weeks) {
     var cells: List<Text> = [
-      planned.agreed.people[row.person].name,
+      layout.isolated(planned.agreed.people[row.person].name),
       scope_title(row.scope, planned.agreed.shifts),
       fraction(row.share.turns, length),
       "{row.turns}",
@@ -116,7 +117,7 @@ fn drift_table(planned: Rota, weeks: [Roster], shows_extra: Bool = false) -> Tex
     rows.push(cells)
   }
 
-  unicode.format_table(rows, [:left, :left, :right, :right, :right, :right, :right])
+  layout.columns(rows, [:left, :left, :right, :right, :right, :right, :right])
 }
 
 fn signed(number: Int) -> Text {

@@ -1,3 +1,4 @@
+import unicode
 import ./samples { agreement_of, cycle_of }
 import ./sheet
 

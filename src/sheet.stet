@@ -5,6 +5,7 @@ import time { Date }
 import unicode
 import ./agreement { Agreement, Person, Share, Shift, Weeks, max_weeks }
 import ./away { Absence }
+import ./layout
 
 pub data Unreadable { message: Text }
 
@@ -64,7 +65,9 @@ fn label_before_number(line: Str, separator: csv.Separator) -> Text? {
 }
 
 fn each_filled_row(text: Str, separator: csv.Separator, handle: fn(take Row) fails Unreadable) {
-  strict = csv.repair(text, separator, csv.Leniency { trim_around_quotes: true })
+  // A name that's copied from the printout has its marks, which the printout will add again.
+  unmarked = text.replace(layout.left_to_right_mark, "")
+  strict = csv.repair(unmarked, separator, csv.Leniency { trim_around_quotes: true })
   var reader = csv.reader(strict, separator)
   while (reader.next() catch e { fail Unreadable { message: "{e}" } }) {
     cells: List<Text> = reader.row.map(cell => copy unicode.trim(cell))

@@ -200,6 +200,20 @@ test "a character that can't be seen never changes what a table means" {
   }
 }
 
+test "a left-to-right mark counts for nothing, and other marks of direction are refused" {
+  text = ",Fri,\nneeds,1\nhard,yes\n\n\"Li, Ann\",1/2\nBen,1/2"
+  for at in 0..=text.size {
+    expect parse("{text[..at]}\u{200e}{text[at..]}") == parse(text)
+  }
+
+  expect refusal(",Fri\nneeds,0\nAnn\n\u{200e}Ann\u{200e}") == "line 4: Ann is listed twice"
+
+  for mark in "\u{61c}\u{200f}\u{202a}\u{202b}\u{202c}\u{202d}\u{202e}\u{2066}\u{2067}\u{2068}\u{2069}".chars {
+    expect refusal(",Fri\nneeds,0\nAnn{mark}")
+      == "line 3: a cell has a line break or another control character"
+  }
+}
+
 test "a plus is refused as a word at either end of a person's name, or as all of it" {
   name = each("+", "+ Ann", "Ann +")
   expect refusal(",Fri\nneeds,1\n{name},1").starts_with("line 3: \"{name}\" would look like two")
