@@ -64,9 +64,10 @@ It's CSV, with a column for each shift and a row for each person.
 Ann's share comes to a third of a Friday night each week. After week 2 she has worked none, so she's
 2/3 of a shift behind. Everyone is level at the end of the cycle, which then starts again.
 
-A name with a right-to-left letter, as in Hebrew or Arabic, is printed with an invisible left-to-right
-mark (U+200E) on each side, so that it's displayed in its own column. That mark counts for nothing in
-a cell, so a name can be copied from the printout. Other marks of direction are refused.
+A name with a right-to-left letter, as in Hebrew or Arabic, is printed with an invisible
+left-to-right mark (U+200E) on each side, so that it's displayed in its own column. That mark counts
+for nothing in a cell, so a name can be copied from the printout. Other marks of direction are
+refused.
 
 Shares that can't add up are refused:
 
@@ -119,8 +120,8 @@ stand-ins, the choice goes by:
 Then cover is paid back, going through the shifts and their people in table order. Someone who isn't
 a stand-in, and whose extra of their shift is above 0, hands it to whoever is free and has the
 lowest extra of it below 0. A tie goes to the first in the table. Nobody is paid back on a hard
-shift if they worked a hard shift, of any kind, in each of the calendar's previous two weeks. It goes
-to the next person who's owed it, or else isn't handed over, and the turn stays owed.
+shift if they worked a hard shift, of any kind, in each of the calendar's previous two weeks. It
+goes to the next person who's owed it, or else isn't handed over, and the turn stays owed.
 
 Paying back can still give someone hard shifts two weeks running. Three hard weeks running can still
 happen too, when the third is their own turn in the cycle, or is cover.
@@ -232,7 +233,8 @@ The calendar:
   only tested.
 - Paying back only takes someone off a shift that the cycle gave them, so it never undoes cover. Nor
   does it take anyone off a shift that they're named for, by a name that counts.
-- Paying back never gives anyone a hard shift straight after two hard weeks.
+- Paying back never gives anyone a hard shift straight after two hard weeks. That the turn then goes
+  to the next person who's owed it is only tested.
 - A calendar's turns, and its figures for ahead and behind, are true of its weeks in the same way as
   the cycle's, though they needn't end level.
 
@@ -246,7 +248,7 @@ run finishes:
   such as its scoring, is only tested not to, and so are finding the cycle's length, adding up the
   shares, the last check and measuring the figures. Their indexes and arithmetic are checked as they
   run.
-- That covering a week and paying back end and don't panic is only tested.
+- That covering a week, paying back and finding the notes end and don't panic is only tested.
 - A very large team over a long cycle can run out of memory.
 
 **Only tested:**
@@ -254,13 +256,14 @@ run finishes:
   marks. A test writes random agreements in random layouts, and reads them back.
 - Printing the rota, the figures, and a refusal's lines and the totals in them. So is which rows of
   totals a person gets, and when a long cycle gets a note. test/audit.py, which needs Python, checks
-  the printout against the rules with arithmetic of its own. test/direction.py checks which names get
-  left-to-right marks, for every character that Python knows, and that the columns don't move.
+  the printout against the rules with arithmetic of its own. test/direction.py checks which names
+  get left-to-right marks, for every printable character that Python knows, and that the columns
+  don't move.
 - Reading the options and the away file, which names are passed over, which of the possible rosters
   is chosen as cover, who is paid back, which shifts a refused week names, and printing the
-  calendar, its changes and its `Extra` column. test/cover.py and test/long_spells.py check
-  random calendars and their notes, with and without named stand-ins, against a model that tries
-  every roster.
+  calendar, its changes and its `Extra` column. test/cover.py and test/long_spells.py check random
+  calendars and their notes, with and without named stand-ins, against a model that tries every
+  roster.
 - The spread. A search spaces each person's hard shifts evenly and avoids two weeks running, even
   where the cycle starts again. It gives less weight to spacing the other shifts. It may miss the
   best order, and some shares leave no way to space everyone evenly. test/spread.py measures the
