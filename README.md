@@ -30,7 +30,8 @@ It's CSV, with a column for each shift and a row for each person.
 - Put a name that has a comma in it in quotes, as in `"Li, Ann"`.
 - A person or a shift can only be listed once. Case, extra space and the kind of apostrophe or dash
   make no difference, so O'Neil and O’Neil are one person. Other spellings, such as ONeil, count as
-  different people, who could be put on in the same week. Names are printed as typed.
+  different people, who could be put on in the same week. So do
+  [some Turkish and Greek names in capitals](#known-limits). Names are printed as typed.
 - A name can't look like one of the printout's marks. A shift can't end in `*`, or be called
   `(hard shifts)` or `(all shifts)`. A person can't be called just a dash, or have `+` as a word by
   itself. `Ann & Ben`, `Jo+` and a shift `5* desk` are fine.
@@ -95,7 +96,8 @@ billions: adding up 10,000 of those took half a second, and 30,000 took 4 s.
 
 `--from` and `--weeks` go together, and print 1 to 520 dated weeks of the cycle, repeated as needed.
 Week 1 starts on that date, whatever its weekday. Every calendar starts at week 1 of the cycle with
-nobody owed anything, so to carry one on, keep its `--from` and time away, and raise `--weeks`.
+nobody owed anything, so to carry one on, keep its table, `--from` and time away as they are, and
+raise `--weeks`.
 
 No option can be given twice, so keep all the time away in one file.
 
@@ -191,6 +193,20 @@ from cover or paying back. So if the cycle gives them no shift in any of the row
 calendar, the first of those gets a note. Notes go by week, and then by the file's order, with at
 most one for a pair of people in a week. A refusal gets none, and nor does a row outside the
 calendar.
+
+## Known limits
+
+- Some Turkish and Greek names in capitals count as other people, such as Yıldız and YILDIZ, or Νίκος
+  and ΝΙΚΟΣ. Write such a name in the same way everywhere.
+- Any edit of the table, even adding someone with no shares, can rewrite a calendar's past weeks.
+- Some cover is never paid back. In the calendar above, Ben still owes his Friday after 520 weeks.
+- The table of spread below is true only of its test's tables. The six people in examples/uneven.csv
+  get hard shifts two weeks running when nobody has to. On one cycle of 27,720 weeks, 12 hard shifts
+  in 100 came two weeks running.
+- Names in notes and refusals get no left-to-right marks. Laid out by Unicode's rules, a note's two
+  right-to-left names can change places round its colon.
+- A name made only of Arabic digits gets no marks, so two of them, such as shifts called ١ and ٢, can
+  be displayed in each other's columns.
 
 ## How sure it is
 
