@@ -1,12 +1,13 @@
 // The printed calendar, and how time away is covered when nobody is named.
 import server/scenarios { CommandResult, run_command, write_file }
+import ./printout { changes, saved, with_heading }
 import ./teams { halves, quarters }
 import ./tool { run_calendar, with_tool }
 
 test "a calendar repeats the cycle from any day, and can stop partway through it" with scenarios {
   with_tool(() => {
     write_file("table.csv", "name,Fri,Sun\nneeds,1,0\nhard,yes,no\nAnn,1/3,\nBen,2/3,\n")
-    stdout = """
+    stdout = with_heading("""
         The shortest cycle is 3 weeks. Hard shifts are marked *.
 
         Week of     Fri*  Sun
@@ -17,14 +18,11 @@ test "a calendar repeats the cycle from any day, and can stop partway through it
 
         No changes from the cycle.
 
-        How far ahead of or behind their share each person ever gets, in shifts,
-        counting from week 1 to the end of any week:
-
         Person  Shift  Share  Turns  Ahead  Behind  Extra
         Ann     Fri*     1/3      1    1/3     1/3      0
         Ben     Fri*     2/3      3    1/3     1/3      0
 
-        """
+        """)
     expect run_command("table.csv --from 2028-02-16 --weeks 4") == CommandResult { stdout }
   })
 }
@@ -42,30 +40,14 @@ test "each shift that changes is listed, with everyone who's off and on" with sc
 test "a day away is covered, and paid back" with scenarios {
   with_tool(() => {
     away = "ann, 2027-01-10\n\nBen, 2026-12-20, 2027-01-03\n"
-    stdout = """
-        The shortest cycle is 2 weeks.
+    run = run_calendar(halves, away, 4)
 
-        Week of     Fri
-        2027-01-04  Ben
-        2027-01-11  Ann
-        2027-01-18  Ann
-        2027-01-25  Ben
-
-        Changes from the cycle:
-
-        Week of     Shift  Off  On
+    // Ann is away on the last day of week 1, and Ben is back just before it.
+    expect changes(run) == """
         2027-01-04  Fri    Ann  Ben
         2027-01-11  Fri    Ben  Ann
-
-        How far ahead of or behind their share each person ever gets, in shifts,
-        counting from week 1 to the end of any week:
-
-        Person  Shift  Share  Turns  Ahead  Behind  Extra
-        Ann     Fri      1/2      2    1/2     1/2      0
-        Ben     Fri      1/2      2    1/2     1/2      0
-
         """
-    expect run_calendar(halves, away, 4) == CommandResult { stdout }
+    expect run == CommandResult { stdout: saved("day_away") }
   })
 }
 
@@ -73,35 +55,16 @@ test "someone moves between shifts to cover, and both shifts are paid back" with
   with_tool(() => {
     table = "name,Fri,Sun\nneeds,1,1\nhard,no,no\nAnn,1/2,\nBen,1/2,1/2\nCat,,1/2\n"
     away = "Ann, 2027-01-04, 2027-01-17\n"
-    stdout = """
-        The shortest cycle is 2 weeks.
+    run = run_calendar(table, away, 4)
 
-        Week of     Fri  Sun
-        2027-01-04  Ben  Cat
-        2027-01-11  Ben  Cat
-        2027-01-18  Ann  Ben
-        2027-01-25  Ann  Ben
-
-        Changes from the cycle:
-
-        Week of     Shift  Off  On
+    // Only Ben can take Ann's Friday, so Cat takes his Sunday.
+    expect changes(run) == """
         2027-01-04  Fri    Ann  Ben
         2027-01-04  Sun    Ben  Cat
         2027-01-25  Fri    Ben  Ann
         2027-01-25  Sun    Cat  Ben
-
-        How far ahead of or behind their share each person ever gets, in shifts,
-        counting from week 1 to the end of any week:
-
-        Person  Shift         Share  Turns  Ahead  Behind  Extra
-        Ann     Fri             1/2      2      0       1      0
-        Ben     Fri             1/2      2      1       0      0
-        Ben     Sun             1/2      2      0       1      0
-        Ben     (all shifts)      1      4      0       0      0
-        Cat     Sun             1/2      2      1       0      0
-
         """
-    expect run_calendar(table, away, 4) == CommandResult { stdout }
+    expect run == CommandResult { stdout: saved("moved_to_cover") }
   })
 }
 
@@ -109,35 +72,13 @@ test "cover avoids hard shifts two weeks running, and paying back outranks the s
     with scenarios {
   with_tool(() => {
     away = "Ann, 2027-01-11\n"
-    stdout = """
-        The shortest cycle is 4 weeks. Hard shifts are marked *.
+    run = run_calendar(quarters, away, 8)
 
-        Week of     Fri*
-        2027-01-04  Dev
-        2027-01-11  Cat
-        2027-01-18  Ben
-        2027-01-25  Ann
-        2027-02-01  Dev
-        2027-02-08  Ann
-        2027-02-15  Ben
-        2027-02-22  Cat
-
-        Changes from the cycle:
-
-        Week of     Shift  Off  On
+    // Dev works the week before, and Ben the week after, so Cat covers.
+    expect changes(run) == """
         2027-01-11  Fri*   Ann  Cat
         2027-01-25  Fri*   Cat  Ann
-
-        How far ahead of or behind their share each person ever gets, in shifts,
-        counting from week 1 to the end of any week:
-
-        Person  Shift  Share  Turns  Ahead  Behind  Extra
-        Ann     Fri*     1/4      2    1/2     3/4      0
-        Ben     Fri*     1/4      2    1/4     1/2      0
-        Cat     Fri*     1/4      2    1/2     3/4      0
-        Dev     Fri*     1/4      2    3/4       0      0
-
         """
-    expect run_calendar(quarters, away, 8) == CommandResult { stdout }
+    expect run == CommandResult { stdout: saved("rested_cover") }
   })
 }

@@ -1,34 +1,31 @@
 // The printed cycle and its figures, and the note on a long one.
 import server/scenarios { CommandResult, run_command }
+import ./printout { with_heading }
 import ./teams { shares }
 import ./tool { refused, with_tool }
 
-const printout = """
-    The shortest cycle is 2 weeks. Hard shifts are marked *.
-
-    Week  Night*  Sunday
-       1  Ann     Cat + Dev
-       2  Ben     Ann + Cat
-
-    How far ahead of or behind their share each person ever gets, in shifts,
-    counting from week 1 to the end of any week:
-
-    Person  Shift         Share  Turns  Ahead  Behind
-    Ann     Night*          1/2      1    1/2       0
-    Ann     Sunday          1/2      1      0     1/2
-    Ann     (all shifts)      1      2      0       0
-    Ben     Night*          1/2      1      0     1/2
-    Cat     Sunday            1      2      0       0
-    Dev     Sunday          1/2      1    1/2       0
-    Eve     (all shifts)      0      0      0       0
-
-    """
-
 test "prints the cycle and everyone's drift, from a file or standard input" with scenarios {
   with_tool(() => {
-    expect run_command("shares.csv") == CommandResult { stdout: printout }
-    expect run_command("", input: shares) == CommandResult { stdout: printout }
-    expect run_command("-", input: shares) == CommandResult { stdout: printout }
+    stdout = with_heading("""
+        The shortest cycle is 2 weeks. Hard shifts are marked *.
+
+        Week  Night*  Sunday
+           1  Ann     Cat + Dev
+           2  Ben     Ann + Cat
+
+        Person  Shift         Share  Turns  Ahead  Behind
+        Ann     Night*          1/2      1    1/2       0
+        Ann     Sunday          1/2      1      0     1/2
+        Ann     (all shifts)      1      2      0       0
+        Ben     Night*          1/2      1      0     1/2
+        Cat     Sunday            1      2      0       0
+        Dev     Sunday          1/2      1    1/2       0
+        Eve     (all shifts)      0      0      0       0
+
+        """)
+    expect run_command("shares.csv") == CommandResult { stdout }
+    expect run_command("", input: shares) == CommandResult { stdout }
+    expect run_command("-", input: shares) == CommandResult { stdout }
   })
 }
 

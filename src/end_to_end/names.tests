@@ -1,5 +1,6 @@
 // How the names of people and shifts are printed, and which would mislead.
 import server/scenarios { CommandResult, run_command }
+import ./printout { with_heading }
 import ./tool { refused, run_calendar, with_tool }
 
 // Two Hebrew names, two Arabic ones, and Friday in Arabic.
@@ -28,21 +29,18 @@ test "a name that looks like one of the printout's marks is refused" with scenar
 test "other names with marks in them are printed as typed" with scenarios {
   with_tool(() => {
     table = ",5* desk,Sun\nneeds,1,2\nhard,no,yes\nAnn & Ben,,1\nJo+,1,\nO’Neil,,1\n"
-    stdout = """
+    stdout = with_heading("""
         The shortest cycle is 1 week. Hard shifts are marked *.
 
         Week  5* desk  Sun*
            1  Jo+      Ann & Ben + O’Neil
-
-        How far ahead of or behind their share each person ever gets, in shifts,
-        counting from week 1 to the end of any week:
 
         Person     Shift    Share  Turns  Ahead  Behind
         Ann & Ben  Sun*         1      1      0       0
         Jo+        5* desk      1      1      0       0
         O’Neil     Sun*         1      1      0       0
 
-        """
+        """)
     expect run_command("", input: table) == CommandResult { stdout }
   })
 }
@@ -50,20 +48,17 @@ test "other names with marks in them are printed as typed" with scenarios {
 test "a right-to-left name has a left-to-right mark on each side" with scenarios {
   with_tool(() => {
     table = "name,Fri,Sun\nneeds,1,1\nhard,no,no\n{sarah},1,\n{david},,1\n"
-    stdout = """
+    stdout = with_heading("""
         The shortest cycle is 1 week.
 
         Week  Fri  Sun
            1  {marked(sarah)}  {marked(david)}
 
-        How far ahead of or behind their share each person ever gets, in shifts,
-        counting from week 1 to the end of any week:
-
         Person  Shift  Share  Turns  Ahead  Behind
         {marked(sarah)}     Fri        1      1      0       0
         {marked(david)}     Sun        1      1      0       0
 
-        """
+        """)
     expect run_command("", input: table) == CommandResult { stdout }
   })
 }
@@ -72,7 +67,7 @@ test "a name can be copied from the printout, with its marks" with scenarios {
   with_tool(() => {
     table = "name,{friday}\nneeds,1\nhard,yes\n{omar},1/3\n{maryam},1/3\nAnn,1/3\n"
     away = "{marked(omar)},2027-01-11,,{marked(maryam)}\n"
-    stdout = """
+    stdout = with_heading("""
         The shortest cycle is 3 weeks. Hard shifts are marked *.
 
         Week of     {marked(friday)}*
@@ -86,15 +81,12 @@ test "a name can be copied from the printout, with its marks" with scenarios {
         2027-01-11  {marked(friday)}*  {marked(omar)}   {marked(maryam)}
         2027-01-18  {marked(friday)}*  {marked(maryam)}  {marked(omar)}
 
-        How far ahead of or behind their share each person ever gets, in shifts,
-        counting from week 1 to the end of any week:
-
         Person  Shift  Share  Turns  Ahead  Behind  Extra
         {marked(omar)}     {marked(friday)}*    1/3      1      0     2/3      0
         {marked(maryam)}    {marked(friday)}*    1/3      1    1/3     1/3      0
         Ann     {marked(friday)}*    1/3      1    2/3       0      0
 
-        """
+        """)
     expect run_calendar(table, away, 3) == CommandResult { stdout }
   })
 }
