@@ -1,6 +1,6 @@
 // The printed calendar, and how time away is covered when nobody is named.
 import server/scenarios { CommandResult, run_command, write_file }
-import ./printout { changes, saved, with_heading }
+import ./printout { changes, saved, weeks, with_heading }
 import ./teams { halves, quarters }
 import ./tool { run_calendar, with_tool }
 
@@ -24,6 +24,26 @@ test "a calendar repeats the cycle from any day, and can stop partway through it
 
         """)
     expect run_command("table.csv --from 2028-02-16 --weeks 4") == CommandResult { stdout }
+  })
+}
+
+test "a short calendar of a long cycle still gets the note on its length" with scenarios {
+  with_tool(() => {
+    table = "name,Sun\nneeds,1\nhard,no\nAnn,1/521\nBen,520/521\n"
+    advice = "simpler fractions would give a shorter one"
+    stderr = "rota: note: these shares need a cycle of 521 weeks; {advice}\n"
+    expect run_command("--from 2027-01-04 --weeks 2", input: table)
+      == CommandResult { stdout: saved("long_cycle"), stderr }
+  })
+}
+
+test "the away file is read with the table's separator, as a spreadsheet saves both"
+    with scenarios {
+  with_tool(() => {
+    table = "\u{feff};Fri, late\r\nLi, Ann;2/4\r\nO'Neil;1/2\r\nCat\r\n;\r\nHard;YES\r\nNeeds;1\r\n"
+    run = run_calendar(table, "li,  ann;2027-01-04;;O’NEIL\r\n", 2)
+    expect weeks(run, "2027-01-04", 1) == "2027-01-04  O'Neil"
+    expect run == CommandResult { stdout: saved("spreadsheet_files") }
   })
 }
 

@@ -1,7 +1,7 @@
 // The printed cycle and its figures, and the note on a long one.
 import server/scenarios { CommandResult, run_command }
-import ./printout { with_heading }
-import ./teams { shares }
+import ./printout { saved, with_heading }
+import ./teams { helpline, shares }
 import ./tool { refused, with_tool }
 
 test "prints the cycle and everyone's drift, from a file or standard input" with scenarios {
@@ -26,6 +26,12 @@ test "prints the cycle and everyone's drift, from a file or standard input" with
     expect run_command("shares.csv") == CommandResult { stdout }
     expect run_command("", input: shares) == CommandResult { stdout }
     expect run_command("-", input: shares) == CommandResult { stdout }
+  })
+}
+
+test "prints README.md's example" with scenarios {
+  with_tool(() => {
+    expect run_command("", input: helpline) == CommandResult { stdout: saved("helpline_cycle") }
   })
 }
 

@@ -1,6 +1,6 @@
 // How the names of people and shifts are printed, and which would mislead.
 import server/scenarios { CommandResult, run_command }
-import ./printout { with_heading }
+import ./printout { saved, with_heading }
 import ./tool { refused, run_calendar, with_tool }
 
 // Two Hebrew names, two Arabic ones, and Friday in Arabic.
@@ -88,5 +88,14 @@ test "a name can be copied from the printout, with its marks" with scenarios {
 
         """)
     expect run_calendar(table, away, 3) == CommandResult { stdout }
+  })
+}
+
+// README.md gives this as a known limit.
+test "a name made only of Arabic digits gets no marks" with scenarios {
+  with_tool(() => {
+    run = run_command("", input: "name,\u{661},\u{662}\nneeds,1,1\nhard,no,no\nAnn,1,\nBen,,1\n")
+    expect run.stdout.contains("\nWeek  \u{661}    \u{662}\n")
+    expect run == CommandResult { stdout: saved("arabic_digits") }
   })
 }

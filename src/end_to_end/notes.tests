@@ -50,11 +50,20 @@ test "a name for a turn that only came from paying back gets a note" with scenar
   })
 }
 
+test "of two who name one stand-in, the later row gets a note" with scenarios {
+  with_tool(() => {
+    run = run_calendar(pairs, "Eve,2027-01-04,,Fay\nBen,2027-01-04,,Fay\n", 3)
+    expect weeks(run, "2027-01-04", 1) == "2027-01-04  Ann + Fay"
+    stderr = note("2027-01-04", "Fay isn't standing in for Ben: Fay is taking Eve's place")
+    expect run == CommandResult { stdout: saved("named_beside_cover"), stderr }
+  })
+}
+
 test "a stand-in who can't be spared gets a note, but a refusal gets none" with scenarios {
   with_tool(() => {
     table = ",Fri,Sun\nneeds,1,1\nAnn,1/2,1/2\nBen,1/4,1/2\nCat,1/4"
     run = run_calendar(table, "Ann, 2027-01-04, 2027-01-31, Ben", 4)
-    expect run.exit_code == 0
+    expect run.exit_code == 0 and run.stdout == saved("needed_elsewhere")
     expect run.stderr.count("Ben isn't standing in for Ann: Ben is needed on another shift\n") == 2
     expect run_calendar(table, "Ann, 2027-01-04, 2027-01-31, Ben\nCat, 2027-01-25", 4)
       == refused("rota: the week of 2027-01-25 has too few people for Fri, Sun\n")

@@ -15,6 +15,17 @@ test "names every shift and person at fault, and prints no rota" with scenarios 
   })
 }
 
+test "refuses README.md's example of shares that don't add up" with scenarios {
+  with_tool(() => {
+    expect run_command("", input: "name,Fri,Sun\nneeds,1,1\nAnn,2/3,1/2\nBen,1/3,1/3\n")
+      == refused("""
+          rota: Sun needs 1 person, so its shares must add up to 1, not 5/6
+          rota: Ann's shares add up to 7/6, which is more than one shift a week
+
+          """)
+  })
+}
+
 test "names the faults even if the cycle would be billions of weeks" with scenarios {
   with_tool(() => {
     expect run_command("", input: ",Fri\nneeds,1\nAnn,1/99999\nBen,1/100000\n") == refused(

@@ -1,7 +1,7 @@
 // Named stand-ins who get the shift.
 import server/scenarios { CommandResult }
 import ./printout { changes, saved, weeks }
-import ./teams { pairs, quarters }
+import ./teams { helpline, pairs, quarters }
 import ./tool { run_calendar, with_tool }
 
 test "a named stand-in takes the shift, and is paid back" with scenarios {
@@ -37,5 +37,16 @@ test "the rest of a shift is covered around a named stand-in" with scenarios {
     run = run_calendar(pairs, away, 3)
     expect weeks(run, "2027-01-04", 1) == "2027-01-04  Ann + Fay"
     expect run == CommandResult { stdout: saved("named_beside_cover") }
+  })
+}
+
+test "a named stand-in leaves their own shift, which is covered in turn" with scenarios {
+  with_tool(() => {
+    run = run_calendar(helpline, "Ben,2027-01-04,,Eve\n", 2)
+    expect changes(run) == """
+        2027-01-04  Friday night*  Ben  Eve
+        2027-01-04  Sunday         Eve  Cat
+        """
+    expect run == CommandResult { stdout: saved("named_leaves_shift") }
   })
 }
