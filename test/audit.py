@@ -3,30 +3,22 @@
 import math
 import random
 import re
+from collections import Counter
 from fractions import Fraction
 
-from tables import cells, deal, drift_rows, run
+from printout import audit_figures, read_cycle
+from tables import deal, run
 
 
 def audit_rota(needs, hard, shares, output):
-    _, weeks_table, _, drift_table = output.split("\n\n")
-    weeks = []
-    for row in cells(weeks_table):
-        staff = [re.findall(r"P(\d+)", cell) for cell in row[1:]]
-        assert [len(names) for names in staff] == needs, "a shift is wrongly staffed"
-        weeks.append({int(name): shift for shift, names in enumerate(staff) for name in names})
-        assert len(weeks[-1]) == sum(needs), "someone works twice"
-    assert len(weeks) == math.lcm(*(share.denominator for row in shares for share in row))
-
-    rows = [row for person, own in enumerate(shares) for row in drift_rows(person, own, hard)]
-    assert [row[:2] for row in cells(drift_table)] == [[f"P{p}", scope] for p, scope, _ in rows]
-    for (person, _, shifts), (name, scope, *printed) in zip(rows, cells(drift_table)):
-        share = sum(shares[person][shift] for shift in shifts)
-        leads = [0]
-        for week in weeks:
-            leads.append(leads[-1] + (week.get(person) in shifts) - share)
-        assert leads[-1] == 0, f"{name} doesn't get their share of {scope}"
-        assert printed == [str(n) for n in (share, share * len(weeks), max(leads), -min(leads))]
+    printed = read_cycle(output, needs)
+    length = len(printed.weeks)
+    assert length == math.lcm(*(share.denominator for row in shares for share in row))
+    turns = Counter(turn for week in printed.weeks for turn in week.items())
+    for person, own in enumerate(shares):
+        for shift, share in enumerate(own):
+            assert turns[person, shift] == share * length, f"P{person}'s share of S{shift} is off"
+    audit_figures(printed, shares, hard)
 
 
 def faults(needs, shares):

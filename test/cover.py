@@ -7,33 +7,20 @@ from collections import Counter
 from datetime import date, timedelta
 from types import SimpleNamespace
 
-from tables import cells, deal, drift_rows, run
+from printout import audit_figures, read_calendar, read_cycle, title
+from tables import calendar_options, deal, run
 
 seen = Counter()  # how often each kind of case came up
-
-
-def rosters(table):
-    """Returns each printed week, as a map from those who work to their shifts."""
-    for row in cells(table):
-        pairs = [(int(name), shift) for shift, cell in enumerate(row[1:])
-                 for name in re.findall(r"P(\d+)", cell)]
-        assert len(dict(pairs)) == len(pairs), "someone works twice"
-        yield dict(pairs)
 
 
 def crew(week, shift):
     return {person for person, given in week.items() if given == shift}
 
 
-def title(team, shift):
-    return f"S{shift}*" if shift < team.hard else f"S{shift}"
-
-
 def new_team(rng, people, needs, length):
     team = SimpleNamespace(needs=needs, hard=rng.randint(0, len(needs)))
     team.shares = deal(rng, people, needs, length)
-    heading, table, *_ = run(needs, team.hard, team.shares).stdout.split("\n\n")
-    team.heading, team.cycle = heading, list(rosters(table))
+    team.heading, team.cycle, _ = read_cycle(run(needs, team.hard, team.shares).stdout, needs)
     return team
 
 
@@ -101,11 +88,9 @@ def paid_back(team, week, usual, extras, away, names, worn):
 
 
 def run_calendar(team, days, spells):
-    with open("away.csv", "w") as file:
-        file.writelines(f"p{person}, {first}, {last}" + ("\n" if p is None else f", p{p}\n")
-                        for person, first, last, p in spells)
-    options = ["--from", str(days[0]), "--weeks", str(len(days)), "--away", "away.csv"]
-    return run(team.needs, team.hard, team.shares, options)
+    away = "".join(f"p{person}, {first}, {last}" + ("\n" if p is None else f", p{p}\n")
+                   for person, first, last, p in spells)
+    return run(team.needs, team.hard, team.shares, calendar_options(days[0], len(days), away))
 
 
 def touches(day, first, last):
@@ -187,13 +172,12 @@ def audit_notes(team, days, spells, weeks, stderr):
 
 
 def audit_printout(team, days, spells, output, tries_every_roster):
-    heading, weeks_table, *changes, _, figures = output.split("\n\n")
-    assert heading == team.heading
-    assert [row[0] for row in cells(weeks_table)] == list(map(str, days))
-    weeks, extras, changed = list(rosters(weeks_table)), Counter(), []
+    printed = read_calendar(output, team.needs)
+    assert printed.heading == team.heading
+    assert printed.days == list(map(str, days))
+    weeks, extras, changed = printed.weeks, Counter(), []
     for at, (day, week, usual) in enumerate(zip(days, weeks, itertools.cycle(team.cycle))):
         away = away_in(day, spells)
-        assert [len(crew(week, shift)) for shift in range(len(team.needs))] == team.needs
         assert all(team.shares[p][shift] and p not in away for p, shift in week.items())
         worn = worn_out(team, weeks[:at])
         if not away & usual.keys():  # There's nothing to cover, so any change is paying back.
@@ -210,20 +194,9 @@ def audit_printout(team, days, spells, output, tries_every_roster):
         for shift in range(len(team.needs)):
             was, now = crew(usual, shift), crew(week, shift)
             names = [" + ".join(f"P{p}" for p in sorted(some)) for some in (was - now, now - was)]
-            changed += [[str(day), title(team, shift), *names]] if was != now else []
-    assert changes[0] == ("Changes from the cycle:" if changed else "No changes from the cycle.")
-    assert not changed or cells(changes[1]) == changed
-
-    expected = []
-    for person, own in enumerate(team.shares):
-        for _, scope, shifts in drift_rows(person, own, team.hard):
-            share = sum(own[shift] for shift in shifts)
-            worked = [week.get(person) in shifts for week in weeks]
-            leads = [0, *itertools.accumulate(turn - share for turn in worked)]
-            extra = sum(extras[person, shift] for shift in shifts)
-            numbers = map(str, (share, sum(worked), max(leads), -min(leads)))
-            expected.append([f"P{person}", scope, *numbers, f"{extra:+}" if extra else "0"])
-    assert cells(figures) == expected
+            changed += [[str(day), title(shift, team.hard), *names]] if was != now else []
+    assert printed.changes == changed
+    audit_figures(printed, team.shares, team.hard, extras)
     return weeks
 
 
@@ -267,7 +240,7 @@ def audit(rng, team, days, spells):
     kept = rng.randint(1, len(days))
     sooner = [spell for spell in spells if spell[1] < days[kept - 1] + timedelta(7)]
     output = run_calendar(team, days[:kept], sooner).stdout
-    assert list(rosters(output.split("\n\n")[1])) == weeks[:kept]
+    assert read_calendar(output, team.needs).weeks == weeks[:kept]
 
 
 def main():

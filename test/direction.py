@@ -3,14 +3,12 @@
 
 Python's own Unicode tables say which letters run from right to left.
 """
-import os
 import random
 import re
-import subprocess
 import sys
 import unicodedata
 
-from tables import deal
+from tables import as_csv, calendar_options, deal, run_text
 
 MARK = "\u200e"
 
@@ -24,13 +22,7 @@ def shown(name):
 
 
 def printout(table, away=None):
-    options = []
-    if away is not None:
-        with open("away.csv", "w", encoding="utf-8") as file:
-            file.write(away)
-        options = ["--from", "2027-01-04", "--weeks", "8", "--away", "away.csv"]
-    done = subprocess.run([os.environ["PROGRAM"], *options], input=table, encoding="utf-8",
-                          capture_output=True, timeout=120)
+    done = run_text(table, [] if away is None else calendar_options("2027-01-04", 8, away))
     assert done.returncode == 0, done.stderr
     return done.stdout
 
@@ -52,7 +44,7 @@ def audit_every_place(rng, letters):
     rows = [["name", *(f"S{at}" + "x" * rng.randint(1, 9) for at in range(len(needs)))]]
     rows += [["needs", *needs], ["hard", *(rng.choice(["yes", "no"]) for _ in needs)]]
     rows += [[f"P{at}" + "x" * rng.randint(1, 9), *row] for at, row in enumerate(shares)]
-    table = "\n".join(",".join(map(str, row)) for row in rows)
+    table = as_csv(rows)
     crews = [[row[0] for row in rows[3:] if row[at + 1]] for at in range(len(needs))]
     spare = [row[0] for row in rows[3:]
              if all(row[0] not in crew or len(crew) > sum(needs) for crew in crews)]

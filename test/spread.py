@@ -6,10 +6,10 @@ is the search's own. The search may miss that rota, and the limits leave room fo
 also held with three other seeds for it.
 """
 import random
-import re
 from fractions import Fraction
 
-from tables import cells, deal, run
+from printout import read_cycle
+from tables import deal, run
 
 
 def from_even_rota(rng, people, needs, hard, weeks):
@@ -40,14 +40,15 @@ class Spread:
         for shares in tables:
             done = run(needs, hard, shares)
             assert done.returncode == 0, done.stderr
-            _, weeks_table, _, drift_table = done.stdout.split("\n\n")
-            weeks, turns = cells(weeks_table), {}
-            for week, row in enumerate(weeks):
-                for name in re.findall(r"P\d+", " ".join(row[1:1 + hard])):
-                    turns.setdefault(name, []).append(week)
+            printed = read_cycle(done.stdout, needs)
+            weeks, turns = printed.weeks, {}
+            for at, week in enumerate(weeks):
+                for person, shift in week.items():
+                    if shift < hard:
+                        turns.setdefault(person, []).append(at)
             for own in turns.values():
                 self.gaps.append([b - a for a, b in zip(own, own[1:] + [own[0] + len(weeks)])])
-            figures = [Fraction(cell) for row in cells(drift_table) for cell in row[-2:]]
+            figures = [Fraction(cell) for row in printed.figures for cell in row[-2:]]
             self.drift = max(self.drift, *figures)
 
         self.turns = sum(len(own) for own in self.gaps)

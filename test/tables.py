@@ -1,6 +1,5 @@
-"""Makes tables for the scripts, runs the built program on them, and reads its printout."""
+"""Makes tables for the scripts, and runs the built program on them."""
 import os
-import re
 import subprocess
 from fractions import Fraction
 
@@ -18,24 +17,24 @@ def deal(rng, people, needs, weeks):
     return shares
 
 
+def as_csv(rows):
+    return "\n".join(",".join(map(str, row)) for row in rows)
+
+
+def run_text(table, options=()):
+    command = [os.environ["PROGRAM"], *options]
+    return subprocess.run(command, input=table, encoding="utf-8", capture_output=True, timeout=120)
+
+
 def run(needs, hard, shares, options=()):
+    """The shifts are S0, S1 and so on, and the people P0, P1. The first `hard` shifts are hard."""
     rows = [["name"] + [f"S{at}" for at in range(len(needs))], ["needs"] + needs]
     rows += [["hard"] + ["yes"] * hard] + [[f"P{at}"] + row for at, row in enumerate(shares)]
-    table = "\n".join(",".join(map(str, row)) for row in rows)
-    command = [os.environ["PROGRAM"], *options]
-    return subprocess.run(command, input=table, text=True, capture_output=True, timeout=120)
+    return run_text(as_csv(rows), options)
 
 
-def cells(table):
-    return [re.split(" {2,}", line.strip()) for line in table.splitlines()[1:]]
-
-
-def drift_rows(person, shares, hard):
-    """Returns the rows that a person should get, each with the shifts that it counts."""
-    own = [at for at, share in enumerate(shares) if share]
-    rows = [(person, f"S{at}*" if at < hard else f"S{at}", [at]) for at in own]
-    if sum(at < hard for at in own) > 1:
-        rows.append((person, "(hard shifts)", range(hard)))
-    if len(own) != 1:
-        rows.append((person, "(all shifts)", range(len(shares))))
-    return rows
+def calendar_options(first_day, weeks, away):
+    """Saves the text `away` in a file, and returns the options for a calendar that uses it."""
+    with open("away.csv", "w", encoding="utf-8") as file:
+        file.write(away)
+    return ["--from", str(first_day), "--weeks", str(weeks), "--away", "away.csv"]
