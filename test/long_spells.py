@@ -4,14 +4,15 @@ import itertools
 import random
 from datetime import date, timedelta
 
-from cover import audit, crew, new_team, seen, with_names
+from calendars import assert_came_up, audit, new_team, with_names
+from model import Case, Reason, Spell, crew
 
 
 def long_spells(rng, team, days):
     """Has them away in the first half, so that much is left to pay back in the second."""
     people = rng.sample(range(len(team.shares)), 2)
     firsts = [rng.choice(days[:len(days) // 4]) for _ in range(rng.randint(3, 7))]
-    return [(rng.choice(people), first, first + timedelta(rng.randrange(2 * len(days))), None)
+    return [Spell(rng.choice(people), first, first + timedelta(rng.randrange(2 * len(days))))
             for first in firsts]
 
 
@@ -21,7 +22,7 @@ def days_off(rng, team, days):
         on_shift = sorted(crew(usual, rng.randrange(len(team.needs))))
         if len(on_shift) > 1:
             person, p = rng.sample(on_shift, 2)
-            yield person, day, day, p
+            yield Spell(person, day, day, p)
 
 
 def main():
@@ -33,10 +34,9 @@ def main():
         audit(rng, team, days, with_names(rng, team, long_spells(rng, team, days)))
         audit(rng, team, days, list(days_off(rng, team, days)))
         both = rng.sample(range(len(team.shares)), 2)  # They come back owed turns together.
-        audit(rng, team, days, [(person, days[0], days[20], None) for person in both])
-    kinds = ["noted already", "an earlier row names {other}, though {p} is on that shift anyway"]
-    kinds += ["left on", "next in line", "stayed owed"]
-    assert all(seen[kind] >= 30 for kind in kinds), seen
+        audit(rng, team, days, [Spell(person, days[0], days[20]) for person in both])
+    assert_came_up(Case.NOTED_ALREADY, Reason.ON_ANYWAY)
+    assert_came_up(Case.NAMED_LEFT_ON, Case.NEXT_IN_LINE, Case.STAYED_OWED)
 
 
 main()

@@ -41,7 +41,7 @@ def title(shift, hard):
 
 
 def scopes(shares, hard):
-    """Returns the rows of figures for a person with these shares, and the shifts that each counts."""
+    """Returns the title of each row of figures for one person's shares, and its shifts."""
     own = [at for at, share in enumerate(shares) if share]
     rows = [(title(at, hard), [at]) for at in own]
     if sum(at < hard for at in own) > 1:
