@@ -1,9 +1,5 @@
 // What the volunteers have agreed: the shifts, and each person's share of each.
-
-// The exact arithmetic multiplies two counts of weeks, and the product has to fit in an Int.
-pub const max_weeks = 3_000_000_000
-
-pub type Weeks = Int where 1 <= it <= max_weeks
+import ./limits { Weeks }
 
 // For a table with over a billion cells, or a rota that no machine could hold.
 pub fn too_large() -> never { panic("the table is too large") }

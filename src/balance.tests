@@ -1,4 +1,4 @@
-import ./agreement { max_weeks }
+import ./limits { max_countable_weeks }
 import ./samples { agreement_of }
 
 test "shares that add up have no faults, even if someone works every week" {
@@ -17,5 +17,5 @@ test "a person is at fault with more than one shift a week" {
 }
 
 test "a huge need is a fault, and not an overflow" {
-  expect faults(agreement_of([1 << 56], [[(1, max_weeks)]])).shifts == [0]
+  expect faults(agreement_of([1 << 56], [[(1, max_countable_weeks)]])).shifts == [0]
 }

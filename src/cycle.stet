@@ -1,13 +1,9 @@
 // The length of the cycle.
 import ./agreement { Agreement, Share }
 import ./divisibility
+import ./limits { CycleWeeks, max_cycle_weeks }
 
-// A longer cycle is refused. Fractions down to twelfths need at most 27,720 weeks.
-pub const max_length = 100_000
-
-pub type Length = Int where 1 <= it <= max_length
-
-// The share that takes the cycle past `max_length`.
+// The share that takes the cycle past `max_cycle_weeks`.
 pub data TooLong { person: Size, shift: Size }
 
 // Whether a cycle of this length fits every share that comes before the given one in the table.
@@ -23,24 +19,24 @@ pub spec fn fits_before(agreed: Agreement, person: Int, shift: Int, length: Int)
 pub spec fn TooLong.is_first_too_many(self, agreed: Agreement) -> Bool {
   @person < agreed.people.size
     and @shift < agreed.shifts.size
-    and any length in 1..=max_length { fits_before(agreed, @person, @shift, length) }
-    and every length in 1..=max_length { not fits_before(agreed, @person, @shift + 1, length) }
+    and any length in 1..=max_cycle_weeks { fits_before(agreed, @person, @shift, length) }
+    and every length in 1..=max_cycle_weeks { not fits_before(agreed, @person, @shift + 1, length) }
 }
 
 // Returns the fewest weeks in which every share comes to a whole number of turns.
-pub fn shortest(agreed: Agreement) -> Length {
+pub fn shortest(agreed: Agreement) -> CycleWeeks {
   claim if succeeds { agreed.fits(result) }
   claim if succeeds {
     every shorter in 1..result { not agreed.fits(shorter) }
   }
 
   claim if fails {
-    every weeks in 1..=max_length { not agreed.fits(weeks) }
+    every weeks in 1..=max_cycle_weeks { not agreed.fits(weeks) }
   }
 
   claim if fails refusal { refusal.is_first_too_many(agreed) }
 
-  var length: Length = 1
+  var length: CycleWeeks = 1
   for person, volunteer in agreed.people {
     invariant every n: Int {
       if n > 0 {
@@ -60,7 +56,7 @@ pub fn shortest(agreed: Agreement) -> Length {
       }
 
       prove fits_before(agreed, person, shift, length)
-      length = Length.of(stretched(length, share)) else fail TooLong { person, shift }
+      length = CycleWeeks.of(stretched(length, share)) else fail TooLong { person, shift }
     }
   }
 
@@ -68,7 +64,7 @@ pub fn shortest(agreed: Agreement) -> Length {
 }
 
 // Returns the least multiple of `length` that the share fits.
-fn stretched(length: Length, share: Share) -> Int {
+fn stretched(length: CycleWeeks, share: Share) -> Int {
   claim result >= 1
   claim every n: Int {
     if n > 0 { (n % result == 0) == (n % length == 0 and share.fits(n)) }

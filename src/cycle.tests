@@ -1,4 +1,4 @@
-import ./agreement { max_weeks }
+import ./limits { max_countable_weeks }
 import ./samples { agreement_of }
 
 test "thirds and halves take six weeks" {
@@ -10,15 +10,17 @@ test "a fraction counts in its lowest terms" {
 }
 
 test "a cycle that's too long names the first share that makes it so" {
-  expect shortest(agreement_of([1], [[(99_999, 100_000)], [(max_weeks, max_weeks)]])) == 100_000
-  expect shortest(agreement_of([1], [[(1, 100_000)], [(1, 7)], [(1, max_weeks)]])) fails TooLong {
+  most = max_countable_weeks
+  expect shortest(agreement_of([1], [[(99_999, 100_000)], [(most, most)]])) == 100_000
+  expect shortest(agreement_of([1], [[(1, 100_000)], [(1, 7)], [(1, most)]])) fails TooLong {
     person: 1,
     shift: 0,
   }
 
-  expect shortest(
-    agreement_of([1, 1], [[(1, 100_000), (max_weeks - 1, max_weeks)]])
-  ) fails TooLong { person: 0, shift: 1 }
+  expect shortest(agreement_of([1, 1], [[(1, 100_000), (most - 1, most)]])) fails TooLong {
+    person: 0,
+    shift: 1,
+  }
 }
 
 test "fractions down to twelfths are never too long" {

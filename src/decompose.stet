@@ -8,9 +8,10 @@
 // A flow from the graph library proposes that roster. The library doesn't claim that its flows are
 // valid, so the ledger has the last word.
 import graph
-import ./agreement { Agreement, Person, Weeks, max_weeks, too_large }
+import ./agreement { Agreement, Person, too_large }
 import ./balance
 import ./ledger { Ledger }
+import ./limits { Weeks, max_countable_weeks }
 import ./roster { Duty, Roster }
 
 part proofs/decompose
@@ -95,7 +96,7 @@ data Quota { person: Size, duty: Size, lead: Int }
 
 // Proposes a duty for each person.
 fn furthest_behind(whole: Ledger, left: Ledger) -> List<Int> {
-  proved require 0 < left.weeks <= whole.weeks <= max_weeks
+  proved require 0 < left.weeks <= whole.weeks <= max_countable_weeks
   proved require left.owed.size == whole.owed.size and left.needs == whole.needs
 
   week = whole.weeks - left.weeks

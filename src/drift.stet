@@ -1,5 +1,6 @@
 // How far a person gets ahead of their share, or behind it.
-import ./agreement { Agreement, Share, Shift, max_weeks }
+import ./agreement { Agreement, Share, Shift }
+import ./limits { max_countable_weeks }
 import ./roster { Duty, Roster }
 
 // The shifts that are counted together.
@@ -49,7 +50,7 @@ pub spec fn lead(worked: [Bool], share: Share, weeks: Int) -> Int {
 }
 
 pub fn measure(worked: [Bool], share: Share) -> Drift {
-  require worked.size <= max_weeks
+  require worked.size <= max_countable_weeks
   claim every weeks in 0..=worked.size {
     -result.behind <= lead(worked, share, weeks) <= result.ahead
   }
@@ -64,7 +65,7 @@ pub fn measure(worked: [Bool], share: Share) -> Drift {
 
 // Returns the lead at the start, and at the end of each week.
 pub fn leads(worked: [Bool], share: Share) -> List<Int> {
-  require worked.size <= max_weeks
+  require worked.size <= max_countable_weeks
   claim result.size == worked.size + 1
   claim every weeks, found in result { found == lead(worked, share, weeks) }
 
@@ -81,7 +82,7 @@ pub fn leads(worked: [Bool], share: Share) -> List<Int> {
 
 // Returns the share that a whole cycle gives.
 pub fn share_of(worked: [Bool]) -> Share {
-  require 1 <= worked.size <= max_weeks
+  require 1 <= worked.size <= max_countable_weeks
 
   Share { turns: worked.count(is_on => is_on), weeks: worked.size }
 }

@@ -6,13 +6,12 @@ import ./agreement { Agreement }
 import ./away { Absence }
 import ./calendar { Calendar }
 import ./cycle
+import ./limits { CalendarWeeks, CycleWeeks, max_unnoted_cycle_weeks }
 import ./period { Period }
 import ./report
 import ./rota
 import ./sheet
 import ./unkept
-
-const long_cycle_weeks = 520  // about ten years
 
 // Turns agreed shares of shifts into the shortest cycle of weekly rosters.
 //
@@ -36,7 +35,7 @@ const long_cycle_weeks = 520  // about ten years
 data Options {
   file: cli.FileOrDash?,  // the table, or else it's read from standard input
   from: Text?,            // print a calendar that starts on this day, such as 2027-01-04
-  weeks: period.Length?,  // how many weeks the calendar has
+  weeks: CalendarWeeks?,  // how many weeks the calendar has
   away: cli.File?,        // time away to cover, in rows such as: Ann, 2027-01-11, 2027-01-24
 }
 
@@ -67,8 +66,8 @@ data Request { dates: Period, away_file: Text, away_text: Text }
 data Refused { reasons: List<Text> }
 
 // A few awkward fractions can need thousands of weeks, so this is said before the work starts.
-fn warn_if_long(length: cycle.Length) {
-  if length > long_cycle_weeks {
+fn warn_if_long(length: CycleWeeks) {
+  if length > max_unnoted_cycle_weeks {
     advice = "simpler fractions would give a shorter one"
     io.print_error("rota: note: these shares need a cycle of {length.with_noun("week")}; {advice}")
   }

@@ -1,14 +1,11 @@
 // The dates that a calendar covers.
 import time { Date }
+import ./limits { CalendarWeeks }
 
-pub const max_length = 520
-
-pub type Length = Int where 1 <= it <= max_length
-
-pub type Period { pub readonly first_day: Date, pub readonly weeks: Length }
+pub type Period { pub readonly first_day: Date, pub readonly weeks: CalendarWeeks }
 
 // Returns none if the last week would end after 9999-12-31.
-pub fn Period.of(first_day: Date, weeks: Length) -> Period? {
+pub fn Period.of(first_day: Date, weeks: CalendarWeeks) -> Period? {
   _ = try first_day.plus_days(7 * weeks - 1)
   Period { first_day, weeks }
 }

@@ -1,11 +1,12 @@
 // Puts a rota, or the reasons that there isn't one, into words.
-import ./agreement { Agreement, Shift, Weeks }
+import ./agreement { Agreement, Shift }
 import ./away { Arrangement }
 import ./balance
 import ./calendar { Calendar, Shortage }
 import ./cycle
 import ./drift { Scope }
 import ./layout
+import ./limits { Weeks, max_cycle_weeks }
 import ./period { Period }
 import ./roster { Roster }
 import ./rota { Rota }
@@ -160,7 +161,7 @@ pub fn of_faults(agreed: Agreement, faults: balance.Faults) -> List<Text> {
 
 pub fn of_too_long(agreed: Agreement, refusal: cycle.TooLong) -> Text {
   whose = "{agreed.people[refusal.person].name}'s share of {agreed.shifts[refusal.shift].name}"
-  "{whose} takes the cycle past {cycle.max_length.with_commas()} weeks: use simpler fractions"
+  "{whose} takes the cycle past {max_cycle_weeks.with_commas()} weeks: use simpler fractions"
 }
 
 pub fn of_shortage(agreed: Agreement, dates: Period, shortage: Shortage) -> Text {

@@ -1,15 +1,19 @@
 // Turns an agreement into a rota, or says why there can't be one.
-import ./agreement { Agreement, max_weeks }
+//
+// The claims here spell out the 100,000 weeks that README.md promises. If they used the code's
+// `max_cycle_weeks`, a slip in that constant would leave them all true.
+import ./agreement { Agreement }
 import ./balance
 import ./counting
 import ./cycle
 import ./decompose
+import ./limits { CycleWeeks }
 import ./roster { Roster }
 import ./spread
 
 pub type Rota { pub readonly agreed: Agreement, pub readonly weeks: List<Roster> }
   claim roster.honors(@agreed, @weeks)
-  claim @weeks.size <= max_weeks
+  claim @weeks.size <= 100_000
 
 // The cycle's roster for a week, counting from 0, as the cycle is repeated.
 pub fn Rota.week(self, week: Size) -> read Roster { @weeks[week % @weeks.size] }
@@ -17,7 +21,7 @@ pub fn Rota.week(self, week: Size) -> read Roster { @weeks[week % @weeks.size] }
 pub data Unbalanced { faults: balance.Faults }
 
 // Makes every refusal that `plan` can, without the work of finding the weeks.
-pub fn cycle_length(agreed: Agreement) -> cycle.Length {
+pub fn cycle_length(agreed: Agreement) -> CycleWeeks {
   faults = balance.faults(agreed)
   if not faults.is_empty() { fail Unbalanced { faults } }
 
@@ -33,7 +37,6 @@ pub fn plan(agreed: Agreement) -> Rota {
   }
 
   // No work is even started on a cycle that's too long.
-  claim if succeeds { result.weeks.size <= 100_000 }
   claim before decompose.into_rosters(_, weeks) { weeks <= 100_000 }
 
   // Nobody could draw up a shorter rota, or any rota at all for shares that are said not to add up.

@@ -3,9 +3,10 @@
 import csv
 import time { Date }
 import unicode
-import ./agreement { Agreement, Person, Share, Shift, Weeks, max_weeks }
+import ./agreement { Agreement, Person, Share, Shift }
 import ./away { Absence }
 import ./layout
+import ./limits { Weeks, max_countable_weeks }
 
 pub data Unreadable { message: Text }
 
@@ -186,7 +187,7 @@ fn BadShare.reason(self) -> Text {
   match self {
     :not_a_fraction => "isn't a fraction such as 1/3"
     :above_one => "is more than every week"
-    :too_fine => "needs a cycle of more than {max_weeks.with_commas()} weeks"
+    :too_fine => "needs a cycle of more than {max_countable_weeks.with_commas()} weeks"
   }
 }
 

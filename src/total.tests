@@ -1,4 +1,6 @@
-import ./agreement { max_weeks }
+import ./limits { max_countable_weeks }
+
+const most = max_countable_weeks
 
 fn sum_of(fractions: [(Int, Int)]) -> Total {
   of(fractions.map(((turns, weeks)) => Share { turns, weeks }))
@@ -12,14 +14,14 @@ test "a total is written in its lowest terms" {
 }
 
 test "a total stays exact when it outgrows an Int" {
-  sum = sum_of([(1, max_weeks), (1, max_weeks - 1), (1, max_weeks - 7)])
+  sum = sum_of([(1, most), (1, most - 1), (1, most - 7)])
   expect "{sum}" == "26999999952000000007/26999999928000000021000000000"
 }
 
 test "a total can miss a whole number by the smallest amount" {
-  expect sum_of([(1, max_weeks), (max_weeks - 2, max_weeks - 1)]).compare(1) == -1
-  expect sum_of([(1, max_weeks), (max_weeks - 1, max_weeks)]).compare(1) == 0
-  expect sum_of([(1, max_weeks - 1), (max_weeks - 1, max_weeks)]).compare(1) == 1
+  expect sum_of([(1, most), (most - 2, most - 1)]).compare(1) == -1
+  expect sum_of([(1, most), (most - 1, most)]).compare(1) == 0
+  expect sum_of([(1, most - 1), (most - 1, most)]).compare(1) == 1
 }
 
 test "shares and the weeks that they leave come to a whole number" (shares: List<Share>) {
