@@ -2,15 +2,15 @@
 import cli
 import io
 import time { Date }
-import ./agreement { Agreement }
 import ./away { Absence }
+import ./away_file
 import ./calendar { Calendar }
 import ./cycle
 import ./limits { CalendarWeeks, CycleWeeks, max_unnoted_cycle_weeks }
 import ./period { Period }
 import ./report
 import ./rota
-import ./sheet
+import ./sheet { Sheet }
 import ./unkept
 
 // Turns agreed shares of shifts into the shortest cycle of weekly rosters.
@@ -82,9 +82,10 @@ fn note_unkept_names(dated: Calendar, absences: [Absence]) {
   }
 }
 
-fn rota_for(table: Str, request: Request?) -> Text {
-  agreed = sheet.parse(table) catch e { fail Refused { reasons: [e.message] } }
-  printout_for(agreed, table, request) catch e {
+fn rota_for(text: Str, request: Request?) -> Text {
+  table = sheet.parse(text) catch e { fail Refused { reasons: [e.message] } }
+  agreed = table.agreed
+  printout_for(table, request) catch e {
     reasons: List<Text> = match e {
       cycle.TooLong(refusal) => [report.of_too_long(agreed, refusal)]
       rota.Unbalanced(refusal) => report.of_faults(agreed, refusal.faults)
@@ -96,14 +97,15 @@ fn rota_for(table: Str, request: Request?) -> Text {
 }
 
 // Every refusal comes before the notes and the work.
-fn printout_for(agreed: Agreement, table: Str, request: Request?) -> Text {
+fn printout_for(table: Sheet, request: Request?) -> Text {
+  agreed = table.agreed
   length = rota.cycle_length(agreed)
   some(wanted) = request else {
     warn_if_long(length)
     return report.of_rota(rota.plan(agreed))
   }
 
-  absences = sheet.parse_away(wanted.away_text, table, agreed) catch e {
+  absences = away_file.parse(wanted.away_text, table) catch e {
     fail Refused { reasons: ["{wanted.away_file}: {e.message}"] }
   }
 
@@ -120,8 +122,8 @@ fn printout_for(agreed: Agreement, table: Str, request: Request?) -> Text {
   report.of_calendar(dated)
 }
 
-fn read_request(dates: Period, away_file: cli.File?) -> Request {
-  file = away_file else return Request { dates, away_file: "", away_text: "" }
+fn read_request(dates: Period, named: cli.File?) -> Request {
+  file = named else return Request { dates, away_file: "", away_text: "" }
   Request { dates, away_file: "{file}", away_text: io.read_text(file.path()) }
 }
 

@@ -1,27 +1,17 @@
 // Reads an agreement from a CSV table, with a column for each shift and a row for each person.
-// Time away is read from a second table, in the same way.
 import csv
-import time { Date }
-import unicode
 import ./agreement { Agreement, Person, Share, Shift }
-import ./away { Absence }
-import ./layout
 import ./limits { Weeks, max_countable_weeks }
+import ./names { as_seen, key_of }
+import ./rows { Row, Unreadable, each_filled_row }
 
-pub data Unreadable { message: Text }
+// The separator is kept, since the away file uses the same one.
+pub data Sheet { agreed: Agreement, separator: csv.Separator }
 
-// `label` is the first cell. `cells` has the rest, apart from any blank ones at the end.
-data Row { line: Size, label: Text, cells: List<Text> }
-
-fn Row.cell(self, column: Size) -> Text {
-  if column < @cells.size { as_seen(@cells[column]) } else { "" }
-}
-
-fn Row.problem(self, what: Str) -> Unreadable { Unreadable { message: "line {@line}: {what}" } }
-
-pub fn parse(text: Str) -> Agreement {
+pub fn parse(text: Str) -> Sheet {
+  separator = separator_of(text)
   var rows = List<Row>()
-  each_filled_row(text, separator_of(text), row => rows.push(row))
+  each_filled_row(text, separator, row => rows.push(row))
   header = rows.first() else fail Unreadable { message: "the table is empty" }
   var shifts = parse_header(header), people = List<Person>(), labels = Set<Text>()
   for row in rows[1..] {
@@ -43,7 +33,7 @@ pub fn parse(text: Str) -> Agreement {
     fail Unreadable { message: "there's no \"needs\" row, to say how many people each shift needs" }
   }
 
-  Agreement { shifts, people }
+  Sheet { agreed: Agreement { shifts, people }, separator }
 }
 
 // A tab comes last, since beside one of the others it only lines up the columns.
@@ -65,23 +55,6 @@ fn label_before_number(line: Str, separator: csv.Separator) -> Text? {
   label
 }
 
-fn each_filled_row(text: Str, separator: csv.Separator, handle: fn(take Row) fails Unreadable) {
-  // A name that's copied from the printout has its marks, which the printout will add again.
-  unmarked = text.replace(layout.left_to_right_mark, "")
-  strict = csv.repair(unmarked, separator, csv.Leniency { trim_around_quotes: true })
-  var reader = csv.reader(strict, separator)
-  while (reader.next() catch e { fail Unreadable { message: "{e}" } }) {
-    cells: List<Text> = reader.row.map(cell => copy unicode.trim(cell))
-    last = cells.find_last_where(cell => not as_seen(cell).is_empty()) else continue
-    row = Row { line: reader.line, label: cells[0], cells: cells[1..last + 1] }
-    if cells.any(cell => cell.chars.any(char => char.is_unsafe_to_print())) {
-      fail row.problem("a cell has a line break or another control character")
-    }
-
-    handle(row)
-  }
-}
-
 fn parse_header(header: Row) -> List<Shift> {
   if header.cells.is_empty() {
     fail header.problem("the first row has to name the shifts, as in: name, Friday night, Sunday")
@@ -94,35 +67,6 @@ fn parse_header(header: Row) -> List<Shift> {
   }
 
   header.cells.map(name => Shift { name, need: 0, is_hard: false })
-}
-
-// Drops the invisible characters that pasted text can carry, and leaves one space between words.
-// A name is still printed as it was typed, since some scripts need them to shape its letters.
-fn as_seen(cell: Str) -> Text {
-  var visible = ""
-  for char in cell.chars {
-    if not unicode.is_default_ignorable(char) { visible.push_char(char) }
-  }
-
-  unicode.words(visible).join(" ")
-}
-
-// One person in two rows could be put on twice in a week, so names with the same key are the same.
-fn key_of(name: Str) -> Text {
-  // The marks are made plain last, since folding the case can produce one: ŉ becomes ʼn.
-  folded = unicode.name_key(as_seen(name))
-  var key = ""
-  for char in folded.chars { key.push_char(plain_mark(char)) }
-  key
-}
-
-// Phones and word processors put these in place of the apostrophe or the hyphen that was typed.
-fn plain_mark(char: Char) -> Char {
-  match char {
-    '\u{2018}' | '\u{2019}' | '\u{2bc}' => '\''
-    '\u{2010}'..='\u{2014}' => '-'
-    else => char
-  }
 }
 
 // Returns the name's key.
@@ -201,52 +145,4 @@ fn parse_share(cell: Str) -> Share {
   if turns > weeks { fail BadShare.above_one }
   common = turns.gcd(weeks)
   Share { turns: turns / common, weeks: Weeks.of(weeks / common) else fail BadShare.too_fine }
-}
-
-// `table` is the text that the agreement was read from, which decides the separator.
-pub fn parse_away(text: Str, table: Str, agreed: Agreement) -> List<Absence> {
-  var positions = Map<Text, Size>(), absences = List<Absence>()
-  for at, person in agreed.people { positions[key_of(person.name)] = at }
-  each_filled_row(text, separator_of(table), row => absences.push(parse_absence(row, positions)))
-  absences
-}
-
-fn parse_absence(row: Row, positions: Map<Text, Size>) -> Absence {
-  key = key_of(row.label)
-  if key.is_empty() { fail row.problem("a name is missing") }
-  person = positions.get(key) else fail row.problem("\"{row.label}\" isn't a person in the table")
-
-  first_day =
-    parse_day(row, 0, "first day") else fail row.problem("{row.label}'s first day is missing")
-  last_day = parse_day(row, 1, "last day") else first_day
-  if last_day < first_day {
-    fail row.problem("{row.label}'s last day, \"{last_day}\", is before the first, {first_day}")
-  }
-
-  stand_in = parse_stand_in(row, person, positions)
-  if row.cells.size > 3 {
-    extra = row.cells[3..].map(as_seen).first_where(cell => not cell.is_empty())
-      else panic("a row ends with a filled cell")
-    fail row.problem("there's a cell after {row.label}'s stand-in, \"{extra}\"")
-  }
-
-  Absence { person, first_day, last_day, stand_in }
-}
-
-// Returns none if the cell is blank.
-fn parse_stand_in(row: Row, person: Size, positions: Map<Text, Size>) -> Size? {
-  name = row.cell(2)
-  if name.is_empty() { return none }
-  who = "{row.label}'s stand-in, \"{name}\","
-  stand_in = positions.get(key_of(name)) else fail row.problem("{who} isn't a person in the table")
-  if stand_in == person { fail row.problem("{who} is the person who's away") }
-  stand_in
-}
-
-// Returns none if the cell is blank.
-fn parse_day(row: Row, column: Size, which: Str) -> Date? {
-  cell = row.cell(column)
-  if cell.is_empty() { return none }
-  Date.parse(cell)
-    else fail row.problem("{row.label}'s {which}, \"{cell}\", isn't a date such as 2027-01-04")
 }

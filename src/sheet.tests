@@ -1,8 +1,11 @@
 import random
-import ./samples { Solvable, agreement_of, day }
+import unicode
+import ./samples { Solvable, agreement_of }
+
+fn agreement_in(text: Str) -> Agreement { parse(text).agreed }
 
 fn refusal(text: Str) -> Text {
-  _ = parse(text) catch e { return e.message }
+  _ = agreement_in(text) catch e { return e.message }
   "accepted"
 }
 
@@ -14,7 +17,7 @@ test "reads a table as it's typed, or as a spreadsheet saves it" {
     "\tS0\tS1\nneeds\t1\t2\nhard\tyes\nP0\t1/3\nP1\t2/3\t1\n",
     "name,\tS0,\tS1\nneeds,\t1,\t2\nhard,\tyes\nP0,\t1/3\nP1,\t2/3,\t1\n",
   )
-  expect parse(text) == agreement_of([1, 2], [[(1, 3), (0, 1)], [(2, 3), (1, 1)]], hard: 1)
+  expect agreement_in(text) == agreement_of([1, 2], [[(1, 3), (0, 1)], [(2, 3), (1, 1)]], hard: 1)
 }
 
 test "tabs that line up the columns, and commas in names, aren't taken for the separator" {
@@ -25,11 +28,11 @@ test "tabs that line up the columns, and commas in names, aren't taken for the s
     "name;Fri\nneeds;1\nEve\nLi, Ann;1/3\nWu, Ben;1/3\nXu, Cat;1/3\nYu, Di",
     "name\tFri\nneeds\t1\nAnn,\t1",
   )
-  expect parse(text).shifts == [Shift { name: "Fri", need: 1, is_hard: false }]
+  expect agreement_in(text).shifts == [Shift { name: "Fri", need: 1, is_hard: false }]
 }
 
 test "a quoted name can be lined up like any other cell" {
-  agreed = parse("name,       \"Fri, late\"\nneeds,      1\n\"Li, Ann\" , 1")
+  agreed = agreement_in("name,       \"Fri, late\"\nneeds,      1\n\"Li, Ann\" , 1")
   expect agreed.shifts[0].name == "Fri, late" and agreed.people[0].name == "Li, Ann"
 }
 
@@ -99,11 +102,11 @@ test "an agreement is read back, however its table is laid out" (drawn: Solvable
     }
   }
 
-  expect parse(layout.write(agreed)) == agreed
+  expect agreement_in(layout.write(agreed)) == agreed
 }
 
 test "with no hard row, no shift is hard" {
-  expect parse(",S0\nneeds,1\nP0,1") == agreement_of([1], [[(1, 1)]])
+  expect agreement_in(",S0\nneeds,1\nP0,1") == agreement_of([1], [[(1, 1)]])
 }
 
 test "a share keeps its value" (share: Share) {
@@ -141,8 +144,6 @@ test "a phone's apostrophe doesn't make a second person" {
   expect refusal(",Fri,Sun\nneeds,1,1\nO'Neil,1,\nO’Neil,,1\n") == "line 4: O’Neil is listed twice"
 }
 
-expect key_of("\u{149} Sondag") == key_of("'n Sondag")
-
 const apostrophes: List<Text> = ["'", "\u{2018}", "\u{2019}", "\u{2bc}"]
 const dashes: List<Text> = ["-", "\u{2010}", "\u{2011}", "\u{2012}", "\u{2013}", "\u{2014}"]
 
@@ -158,8 +159,8 @@ test "two spellings are one name just if they differ in the kind of apostrophe o
         expect refusal(people) == "line 4: {second} is listed twice"
         expect refusal(shifts) == "line 1: {second} is listed twice"
       } else {
-        expect parse(people).people.map(person => person.name) == [first, second]
-        expect parse(shifts).shifts.map(shift => shift.name) == [first, second]
+        expect agreement_in(people).people.map(person => person.name) == [first, second]
+        expect agreement_in(shifts).shifts.map(shift => shift.name) == [first, second]
       }
     }
   }
@@ -178,7 +179,7 @@ fn invisible_chars() -> List<Char> {
 
 // All that a user would see of how the table was read.
 fn reading(text: Str) -> Text {
-  agreed = parse(text) catch e { return e.message }
+  agreed = agreement_in(text) catch e { return e.message }
   shifts = agreed.shifts.map(shift => "{shift.name} {shift.need} {shift.is_hard}")
   people = agreed.people.map(person => "{person.name} {person.shares}")
   (shifts + people).join("\n")
@@ -203,7 +204,7 @@ test "a character that can't be seen never changes what a table means" {
 test "a left-to-right mark counts for nothing, and other marks of direction are refused" {
   text = ",Fri,\nneeds,1\nhard,yes\n\n\"Li, Ann\",1/2\nBen,1/2"
   for at in 0..=text.size {
-    expect parse("{text[..at]}\u{200e}{text[at..]}") == parse(text)
+    expect agreement_in("{text[..at]}\u{200e}{text[at..]}") == agreement_in(text)
   }
 
   expect refusal(",Fri\nneeds,0\nAnn\n\u{200e}Ann\u{200e}") == "line 4: Ann is listed twice"
@@ -221,7 +222,7 @@ test "a plus is refused as a word at either end of a person's name, or as all of
 
 test "a name is only refused where it could be misread" {
   for name in ["5* desk", "*Sun", "hard shifts", "(all shifts) 2", "-", "Sat + Sun"] {
-    expect parse("*,{name}\nneeds,0").shifts[0].name == name
+    expect agreement_in("*,{name}\nneeds,0").shifts[0].name == name
   }
 
   for name in [
@@ -235,7 +236,7 @@ test "a name is only refused where it could be misread" {
     "Ann*",
     "(all shifts)",
   ] {
-    expect parse("-,Fri\nneeds,0\n{name}").people[0].name == name
+    expect agreement_in("-,Fri\nneeds,0\n{name}").people[0].name == name
   }
 }
 
@@ -274,70 +275,4 @@ test "a damaged table is read or refused, with no panic" (position: u8, new_byte
   at = Int(position) % input.size
   if new_byte is some(byte) { input[at] = byte } else { input.truncate(at) }
   expect not refusal(input.utf8_lossy()).is_empty()
-}
-
-const team = ",Fri\nneeds,1\nAnn,1/2\n\"O'Neil, Ben\",1/2"
-
-fn away_refusal(text: Str) -> Text {
-  _ = parse_away(text, team, parse(team)) catch e { return e.message }
-  "accepted"
-}
-
-test "time away is read as the table is, with its separator and its way of comparing names" {
-  (table, text) = each(
-    (team, "Ann, 2027-01-11, 2027-01-24\n\"O'Neil, Ben\", 2027-01-04"),
-    (
-      team,
-      "\u{feff}ANN,2027-01-11,\"2027-01-24\",\r\n,,\r\n \"o’neil,  ben\" ,2027-01-04\u{200b},,\r\n",
-    ),
-    (";Fri\nneeds;1\nAnn\nLi, Ben;1", "Ann;2027-01-11;2027-01-24\nLi, Ben;2027-01-04;2027-01-04"),
-    ("\tFri\nneeds\t1\nAnn\nBen\t1", "Ann\t2027-01-11\t2027-01-24\n\nBen\t2027-01-04\t\n"),
-  )
-  expect parse_away(text, table, parse(table)) == [
-    Absence { person: 0, first_day: day("2027-01-11"), last_day: day("2027-01-24") },
-    Absence { person: 1, first_day: day("2027-01-04"), last_day: day("2027-01-04") },
-  ]
-}
-
-test "a stand-in's name is compared as usual, and a blank cell names nobody" {
-  text = "Ann, 2027-01-04, , \"o’neil,  BEN\", ,\nAnn, 2027-01-04, , \u{200b}\nAnn, 2027-01-04"
-  expect parse_away(text, team, parse(team)).map(absence => absence.stand_in) == [1, none, none]
-}
-
-test "an empty away file means that nobody is away" {
-  expect parse_away(each("", "\n , \n"), team, parse(team)).is_empty()
-}
-
-test "a bad row of time away is refused, with its line and cell" {
-  (row, problem) = each(
-    ("Anne, 2027-01-04", `"Anne" isn't a person in the table`),
-    ("needs, 2027-01-04", `"needs" isn't a person in the table`),
-    ("Ann;2027-01-04", `"Ann;2027-01-04" isn't a person in the table`),
-    (", 2027-01-04", "a name is missing"),
-    ("Ann", "Ann's first day is missing"),
-    ("Ann, , 2027-01-04", "Ann's first day is missing"),
-    ("Ann, 2027-02-29", `Ann's first day, "2027-02-29", isn't a date such as 2027-01-04`),
-    ("Ann, 2027-01-04, 5/1/27", `Ann's last day, "5/1/27", isn't a date such as 2027-01-04`),
-    (
-      "Ann, 2027-01-04, 2027-01-03",
-      `Ann's last day, "2027-01-03", is before the first, 2027-01-04`,
-    ),
-    ("Ann, 2027-01-04, 2027-01-05, Spain", `Ann's stand-in, "Spain", isn't a person in the table`),
-    ("Ann, 2027-01-04, , needs", `Ann's stand-in, "needs", isn't a person in the table`),
-    ("Ann, 2027-01-04, , ANN, Spain", `Ann's stand-in, "ANN", is the person who's away`),
-    ("Ann, 2027-01-04, , , Spain", `there's a cell after Ann's stand-in, "Spain"`),
-    (`Ann, 2027-01-04, , "O'Neil, Ben", , Spain`, `there's a cell after Ann's stand-in, "Spain"`),
-    ("Ann\u{7}, 2027-01-04", "a cell has a line break or another control character"),
-  )
-  expect away_refusal("Ann, 2027-01-04\n\n{row}\nNobody") == "line 3: {problem}"
-}
-
-test "the first bad row of time away is refused, whatever is wrong with a later one" {
-  later = each("\"Ann, 2027-01-04", "An\"n, 2027-01-04", "Ann\u{7}, 2027-01-04")
-  expect away_refusal("Ann\n{later}") == "line 1: Ann's first day is missing"
-}
-
-test "broken quotes in time away are refused, with their line" {
-  expect away_refusal("Ann, 2027-01-04\n\"Ann, 2027-01-04\nAnn")
-    == "a quote isn't closed, on line 2"
 }
