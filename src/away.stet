@@ -2,6 +2,8 @@
 import time { Date }
 import ./period { Period }
 
+part proofs/away
+
 // `person` and `stand_in` are positions in the table. Both days are included.
 pub data Absence { person: Size, first_day: Date, last_day: Date, stand_in: Size? = none }
   where first_day.day_number() <= last_day.day_number()
@@ -17,80 +19,51 @@ pub fn Absence.weeks_in(self, dates: Period) -> (Int, Int) {
   (max(dates.week_of(@first_day), 0), min(dates.week_of(@last_day) + 1, dates.weeks))
 }
 
-// Returns, for each week and then each person, whether they're away for any of it.
-pub fn by_week(absences: [Absence], people: Size, dates: Period) -> List<List<Bool>> {
+// `stand_in` has agreed to take whatever shift the cycle gives `person` in some week.
+pub data Arrangement { person: Size, stand_in: Size }
+
+// One week's time away.
+pub data TimeAway {
+  is_away: List<Bool>,          // by person
+  arranged: List<Arrangement>,  // the names that count, in the file's order
+}
+
+// Someone is away for a week if they're away for any day of it. Only the first row that names a
+// stand-in for them that week counts.
+pub fn by_week(absences: [Absence], people: Size, dates: Period) -> List<TimeAway> {
   claim result.size == dates.weeks
-  claim every week, is_away in result {
-    is_away.size == people and every person in 0..people {
-      is_away[person]
+  claim every week, away in result {
+    away.is_away.size == people and every person in 0..people {
+      away.is_away[person]
         == any absence in absences { absence.person == person and absence.touches(dates, week) }
     }
   }
 
-  var weeks = List.filled(dates.weeks, List.filled(people, false))
-  for absence in absences {
-    (first, end) = absence.weeks_in(dates)
-    for week in first..end { weeks[week][absence.person] = true }
-  }
+  claim every week, away in result { away.arranged == arranged_in(absences, dates, week) }
 
-  weeks
-}
-
-// `stand_in` has agreed to take whatever shift the cycle gives `person` in some week.
-pub data Arrangement { person: Size, stand_in: Size }
-
-// Of the rows that touch the week and name a stand-in, each person's first, in the file's order.
-spec fn arranged_in(absences: [Absence], dates: Period, week: Int) -> [Arrangement] {
-  last = absences.last() else return []
-  earlier = arranged_in(absences[..absences.size - 1], dates, week)
-  stand_in = last.stand_in else return earlier
-  if last.touches(dates, week) and not earlier.any(other => other.person == last.person) {
-    earlier + [Arrangement { person: last.person, stand_in }]
-  } else {
-    earlier
-  }
-}
-
-spec fn are_marked(weeks: [List<Arrangement>], has_named: [List<Bool>], people: Int) -> Bool {
-  has_named.size == weeks.size and every week, marks in has_named {
-    marks.size == people and every person, is_marked in marks {
-      is_marked == weeks[week].any(pair => pair.person == person)
-    }
-  }
-}
-
-pub fn arrangements_by_week(
-  absences: [Absence],
-  people: Size,
-  dates: Period,
-) -> List<List<Arrangement>> {
-  claim result.size == dates.weeks
-  claim every week, arranged in result { arranged == arranged_in(absences, dates, week) }
-
-  var weeks = List.filled(dates.weeks, List<Arrangement>())
-  var has_named = List.filled(dates.weeks, List.filled(people, false))
+  nobody = List.filled(people, false)
+  var weeks = List.filled(dates.weeks, TimeAway { is_away: nobody, arranged: [] })
+  var has_named = List.filled(dates.weeks, nobody)
   for row, absence in absences {
     invariant are_marked(weeks, has_named, people)
-    invariant every week, arranged in weeks {
-      arranged == arranged_in(absences[..row], dates, week)
-    }
+    invariant every week, away in weeks { away.follows(absences[..row], people, dates, week) }
 
-    stand_in = absence.stand_in else continue
     (first, end) = absence.weeks_in(dates)
     for week in first..end {
       invariant are_marked(weeks, has_named, people)
-      invariant every at, arranged in weeks {
-        arranged
-          == if first <= at < week {
-            arranged_in(absences[..row + 1], dates, at)
-          } else {
-            arranged_in(absences[..row], dates, at)
-          }
+      invariant every at, away in weeks {
+        if first <= at < week {
+          away.follows(absences[..row + 1], people, dates, at)
+        } else {
+          away.follows(absences[..row], people, dates, at)
+        }
       }
 
-      if has_named[week][absence.person] { continue }
-      has_named[week][absence.person] = true
-      weeks[week].push(Arrangement { person: absence.person, stand_in })
+      weeks[week].is_away[absence.person] = true
+      if absence.stand_in is some(stand_in) and not has_named[week][absence.person] {
+        has_named[week][absence.person] = true
+        weeks[week].arranged.push(Arrangement { person: absence.person, stand_in })
+      }
     }
   }
 

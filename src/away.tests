@@ -7,8 +7,8 @@ fn weeks_away(spells: [(Str, Str)]) -> Text {
   })
 
   weeks = by_week(absences, 2, period_of("2027-01-06", 4))
-  if weeks.any(is_away => is_away[0]) { return "someone else is away" }
-  weeks.map(is_away => if is_away[1] { "x" } else { "-" }).join("")
+  if weeks.any(week => week.is_away[0]) { return "someone else is away" }
+  weeks.map(week => if week.is_away[1] { "x" } else { "-" }).join("")
 }
 
 test "any one day takes someone away for its whole week, and for no other" {
@@ -33,8 +33,8 @@ fn pairs_by_week(rows: [(Size, Str, Str, Size?)]) -> List<List<(Int, Int)>> {
     Absence { person, first_day: day("2027-01-{first}"), last_day: day("2027-01-{last}"), stand_in }
   })
 
-  weeks = arrangements_by_week(absences, 4, period_of("2027-01-04", 3))
-  weeks.map(arranged => arranged.map(pair => (Int(pair.person), Int(pair.stand_in))))
+  weeks = by_week(absences, 4, period_of("2027-01-04", 3))
+  weeks.map(week => week.arranged.map(pair => (Int(pair.person), Int(pair.stand_in))))
 }
 
 test "in each week, only the first row that names a stand-in for a person counts" {

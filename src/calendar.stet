@@ -1,124 +1,95 @@
 // Lays the cycle out over dated weeks, covers time away, and pays the cover back.
 import ./agreement { Agreement }
-import ./away { Arrangement }
+import ./away { Arrangement, TimeAway }
 import ./cover { Cost }
 import ./drift { Scope }
 import ./period { Period }
 import ./roster { Duty, Roster }
 import ./rota { Rota }
+import ./shortage { can_all_be_filled }
 
 part proofs/calendar
 
 pub type Calendar {
   pub readonly planned: Rota,
   pub readonly dates: Period,
-  pub readonly away: List<List<Bool>>,             // by week, and then by person
-  pub readonly arranged: List<List<Arrangement>>,  // by week, and then in the file's order
+  pub readonly away: List<TimeAway>,  // by week
   pub readonly weeks: List<Roster>,
 }
-  claim @weeks.size == @dates.weeks
-    and @away.size == @dates.weeks
-    and @arranged.size == @dates.weeks
+  claim @weeks.size == @dates.weeks and @away.size == @dates.weeks
   claim can_all_be_filled(@planned.agreed, @away)
-  claim every at, week in @weeks { week.suits(@planned.agreed, @away[at]) }
-  claim every at, week in @weeks {
-    week == next_week(@planned, @weeks[..at], @away[at], @arranged[at])
-  }
+  claim every at, week in @weeks { week.suits(@planned.agreed, @away[at].is_away) }
+  claim every at, week in @weeks { week == next_week(@planned, @weeks[..at], @away[at]) }
 
-// A week that can't be filled, counting from 0, and the shifts that have too few people.
-pub data Shortage { week: Size, shifts: List<Int> }
-
-// These don't depend on the cycle, so a calendar can be refused before that's worked out.
-pub fn shortages(agreed: Agreement, away: [List<Bool>]) -> List<Shortage> {
-  proved require every is_away in away { is_away.size == agreed.people.size }
-  claim every shortage in result {
-    shortage.week < away.size and not roster.can_be_filled(agreed, away[shortage.week])
-  }
-
-  claim every week, is_away in away {
-    roster.can_be_filled(agreed, is_away) or result.any(shortage => shortage.week == week)
-  }
-
-  var found = List<Shortage>()
-
-  // Any start gives the same answer, and the week before leaves little to fill.
-  var start = Roster { duties: List.filled(agreed.people.size, Duty.off) }
-  for week, is_away in away {
-    attempt = cover.fill(agreed, is_away, start, (_, _) => Cost {})
-    if not attempt.short.is_empty() { found.push(Shortage { week, shifts: attempt.short }) }
-    start = attempt.week
-  }
-
-  found
-}
-
-pub fn of(
-  planned: Rota,
-  dates: Period,
-  away: [List<Bool>],
-  arranged: [List<Arrangement>],
-) -> Calendar {
+pub fn of(planned: Rota, dates: Period, away: [TimeAway]) -> Calendar {
   proved require away.size == dates.weeks and can_all_be_filled(planned.agreed, away)
-  proved require arranged.size == dates.weeks
   claim result.planned == planned and result.dates == dates and result.away == away
-  claim result.arranged == arranged
-  claim if every is_away in away { not is_away.has(true) } { is_cycle(planned, result.weeks) }
+  claim if every week in away { not week.is_away.has(true) } { is_cycle(planned, result.weeks) }
 
   var weeks = List<Roster>()
-  for at, is_away in away { weeks.push(next_week(planned, weeks, is_away, arranged[at])) }
-  Calendar { planned, dates, away, arranged, weeks }
+  for time_away in away { weeks.push(next_week(planned, weeks, time_away)) }
+  Calendar { planned, dates, away, weeks }
 }
 
 // It isn't told of later time away, so that can't change this week.
-fn next_week(planned: Rota, earlier: [Roster], is_away: [Bool], arranged: [Arrangement]) -> Roster {
-  proved require is_away.size == planned.agreed.people.size
-  proved require roster.can_be_filled(planned.agreed, is_away)
+fn next_week(planned: Rota, earlier: [Roster], away: TimeAway) -> Roster {
+  proved require away.is_away.size == planned.agreed.people.size
+  proved require roster.can_be_filled(planned.agreed, away.is_away)
   proved require every week in earlier { week.duties.size == planned.agreed.people.size }
-  claim result.suits(planned.agreed, is_away)
-  claim if is_cycle(planned, earlier) and not is_away.has(true) {
+  claim result.suits(planned.agreed, away.is_away)
+  claim if is_cycle(planned, earlier) and not away.is_away.has(true) {
     result == planned.weeks[earlier.size % planned.weeks.size]
   }
 
-  claim if is_all_arranged(planned.agreed, planned.week(earlier.size), is_away, arranged) {
-    keeps_names(result, planned.week(earlier.size), arranged)
+  claim if is_all_arranged(
+    planned.agreed,
+    planned.week(earlier.size),
+    away.is_away,
+    away.arranged,
+  ) {
+    keeps_names(result, planned.week(earlier.size), away.arranged)
   }
 
-  spec unpaid = with_cover(planned, earlier, extras_after(planned, earlier), is_away, arranged)
-  claim keeps_named_on(unpaid, result, planned.week(earlier.size), arranged)
+  spec unpaid = with_cover(planned, earlier, extras_after(planned, earlier), away)
+  claim keeps_named_on(unpaid, result, planned.week(earlier.size), away.arranged)
   claim adds_no_third_hard_week(planned.agreed, earlier, unpaid, result)
 
   extras = extras_after(planned, earlier)
-  week = with_cover(planned, earlier, extras, is_away, arranged)
-  paid_back(planned.agreed, earlier, week, planned.week(earlier.size), extras, is_away, arranged)
+  week = with_cover(planned, earlier, extras, away)
+  paid_back(planned.agreed, earlier, week, planned.week(earlier.size), extras, away)
 }
 
 // The week after `earlier`, before any paying back.
-fn with_cover(
-  planned: Rota,
-  earlier: [Roster],
-  extras: [List<Int>],
-  is_away: [Bool],
-  arranged: [Arrangement],
-) -> Roster {
-  proved require is_away.size == planned.agreed.people.size
-  proved require roster.can_be_filled(planned.agreed, is_away)
-  claim result.suits(planned.agreed, is_away)
-  claim if not is_away.has(true) { result == planned.week(earlier.size) }
-  claim if is_all_arranged(planned.agreed, planned.week(earlier.size), is_away, arranged) {
-    keeps_names(result, planned.week(earlier.size), arranged)
+fn with_cover(planned: Rota, earlier: [Roster], extras: [List<Int>], away: TimeAway) -> Roster {
+  proved require away.is_away.size == planned.agreed.people.size
+  proved require roster.can_be_filled(planned.agreed, away.is_away)
+  claim result.suits(planned.agreed, away.is_away)
+  claim if not away.is_away.has(true) { result == planned.week(earlier.size) }
+  claim if is_all_arranged(
+    planned.agreed,
+    planned.week(earlier.size),
+    away.is_away,
+    away.arranged,
+  ) {
+    keeps_names(result, planned.week(earlier.size), away.arranged)
   }
 
   usual = planned.week(earlier.size)
-  usable = arranged.filter(pair => is_usable(pair, planned.agreed, usual, is_away))
-  prove if not is_away.has(true) { usable.is_empty() }
+  usable = away.arranged.filter(pair => is_usable(pair, planned.agreed, usual, away.is_away))
+  prove if not away.is_away.has(true) { usable.is_empty() }
   ranks = ranks_of(usable, usual)
 
   // A name only makes a duty cheaper, so it gives way if the week can't be filled with it.
-  attempt = cover.fill(planned.agreed, is_away, with_stand_ins(usual, usable), (person, duty) => {
-    cost = cost_of(planned, earlier, extras, person, duty)
-    rank = ranks.get((person, duty)) else return cost
-    Cost { ..cost, named: -1, named_ranks: rank }
-  })
+  attempt = cover.fill(
+    planned.agreed,
+    away.is_away,
+    with_stand_ins(usual, usable),
+    (person, duty) => {
+      cost = cost_of(planned, earlier, extras, person, duty)
+      rank = ranks.get((person, duty)) else return cost
+      Cost { ..cost, named: -1, named_ranks: rank }
+    },
+  )
 
   attempt.week
 }
@@ -207,14 +178,13 @@ fn paid_back(
   take week: Roster,
   usual: Roster,
   extras: [List<Int>],
-  is_away: [Bool],
-  arranged: [Arrangement],
+  away: TimeAway,
 ) -> Roster {
-  proved require week.suits(agreed, is_away) and extras.size == agreed.people.size
+  proved require week.suits(agreed, away.is_away) and extras.size == agreed.people.size
   proved require owes_only_sharers(extras, agreed)
-  claim result.suits(agreed, is_away)
+  claim result.suits(agreed, away.is_away)
   claim if are_all_level(extras) { result == old week }
-  claim keeps_named_on(old week, result, usual, arranged)
+  claim keeps_named_on(old week, result, usual, away.arranged)
   claim adds_no_third_hard_week(agreed, earlier, old week, result)
 
   // A stand-in, named or not, never hands the shift on.
@@ -223,22 +193,22 @@ fn paid_back(
   }
 
   is_spared_hard = List.filled_by(agreed.people.size, person => {
-    is_away[person] or had_two_hard_weeks(agreed, earlier, person)
+    away.is_away[person] or had_two_hard_weeks(agreed, earlier, person)
   })
 
   for shift in 0..agreed.shifts.size {
-    invariant week.suits(agreed, is_away)
+    invariant week.suits(agreed, away.is_away)
 
-    is_spared = if agreed.shifts[shift].is_hard { is_spared_hard[..] } else { is_away }
+    is_spared = if agreed.shifts[shift].is_hard { is_spared_hard[..] } else { away.is_away[..] }
     for giver, duty in usual.duties {
-      invariant week.suits(agreed, is_away)
-      invariant keeps_named_on(old week, week, usual, arranged)
+      invariant week.suits(agreed, away.is_away)
+      invariant keeps_named_on(old week, week, usual, away.arranged)
 
       if not duty.is_on(shift) or week.duties[giver] != duty or extras[giver][shift] <= 0 {
         continue
       }
 
-      if is_named_for(giver, duty, usual, arranged) { continue }
+      if is_named_for(giver, duty, usual, away.arranged) { continue }
       taker = most_owed(week, shift, extras, is_spared) else break
       week.duties.swap(giver, taker)
     }

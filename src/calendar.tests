@@ -10,7 +10,10 @@ fn who_works(week: Roster) -> Int { week.duties.find(:on(0)) else panic("the shi
 // Returns who covers the week after `earlier`, when the cycle's person for it is away.
 fn stand_in(planned: Rota, earlier: [Roster]) -> Int {
   due = planned.week(earlier.size)
-  who_works(next_week(planned, earlier, due.duties.map(duty => duty != :off), []))
+  who_works(next_week(planned, earlier, TimeAway {
+    is_away: due.duties.map(duty => duty != :off),
+    arranged: [],
+  }))
 }
 
 test "the stand-in is the first in the table, if nothing else decides" {
@@ -38,14 +41,10 @@ test "the lowest extra comes before the table's order" {
 
 test "with nobody away the calendar is the cycle" (drawn: Solvable) {
   planned = rota.plan(drawn.agreement())
-  away = List.filled(30, List.filled(planned.agreed.people.size, false))
-  expect shortages(planned.agreed, away).is_empty()
-  for at, week in of(
-    planned,
-    period_of("2027-01-04", 30),
-    away,
-    List.filled(30, List<Arrangement>()),
-  ).weeks {
+  nobody = TimeAway { is_away: List.filled(planned.agreed.people.size, false), arranged: [] }
+  away = List.filled(30, nobody)
+  expect shortage.all(planned.agreed, away).is_empty()
+  for at, week in of(planned, period_of("2027-01-04", 30), away).weeks {
     expect week == planned.weeks[at % planned.weeks.size]
   }
 }
@@ -60,7 +59,12 @@ fn after_paying(
 ) -> List<Roster> {
   agreed = agreement_of(extras[0].map(_ => 1), extras.map(row => row.map(_ => (1, 4))))
   is_away = List.filled_by(extras.size, person => away.has(person))
-  [paid_back(agreed, [], cycle_of(week)[0], cycle_of(usual)[0], extras, is_away, arranged)]
+  [
+    paid_back(agreed, [], cycle_of(week)[0], cycle_of(usual)[0], extras, TimeAway {
+      is_away,
+      arranged,
+    }),
+  ]
 }
 
 test "a shift is paid back to the lowest extra, and then to the first in the table" {
@@ -97,7 +101,10 @@ fn is_paid_back(earlier: Str, shift: Int) -> Bool {
   agreed = agreement_of(needs, List.filled(2, List.filled(3, (1, 4))), hard: 2)
   week = cycle_of("{shift}-")[0]
   extras: List<List<Int>> = [needs, needs.map(turns => -turns)]
-  paid_back(agreed, cycle_of(earlier), week, week, extras, [false, false], []) != week
+  paid_back(agreed, cycle_of(earlier), week, week, extras, TimeAway {
+    is_away: [false, false],
+    arranged: [],
+  }) != week
 }
 
 test "only a hard shift waits, and only after hard shifts of any kind in both the last two weeks" {
@@ -126,7 +133,7 @@ fn covered(cycle: Str, pairs: [(Size, Size)], also_away: [Int] = []) -> List<Ros
   })
 
   arranged = pairs.map(((person, named)) => Arrangement { person, stand_in: named })
-  [next_week(planned, planned.weeks[..at], is_away, arranged)]
+  [next_week(planned, planned.weeks[..at], TimeAway { is_away, arranged })]
 }
 
 test "a named stand-in leaves their own shift, though that takes a second stand-in" {

@@ -11,6 +11,7 @@ import ./period { Period }
 import ./report
 import ./rota
 import ./sheet { Sheet }
+import ./shortage
 import ./unkept
 
 // Turns agreed shares of shifts into the shortest cycle of weekly rosters.
@@ -110,14 +111,13 @@ fn printout_for(table: Sheet, request: Request?) -> Text {
   }
 
   weeks_away = away.by_week(absences, agreed.people.size, wanted.dates)
-  shortages = calendar.shortages(agreed, weeks_away)
+  shortages = shortage.all(agreed, weeks_away)
   if not shortages.is_empty() {
     fail Refused { reasons: shortages.map(week => report.of_shortage(agreed, wanted.dates, week)) }
   }
 
   warn_if_long(length)
-  arranged = away.arrangements_by_week(absences, agreed.people.size, wanted.dates)
-  dated = calendar.of(rota.plan(agreed), wanted.dates, weeks_away, arranged)
+  dated = calendar.of(rota.plan(agreed), wanted.dates, weeks_away)
   note_unkept_names(dated, absences)
   report.of_calendar(dated)
 }

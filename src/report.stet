@@ -2,7 +2,7 @@
 import ./agreement { Agreement, Shift }
 import ./away { Arrangement }
 import ./balance
-import ./calendar { Calendar, Shortage }
+import ./calendar { Calendar }
 import ./cycle
 import ./drift { Scope }
 import ./layout
@@ -10,6 +10,7 @@ import ./limits { Weeks, max_cycle_weeks }
 import ./period { Period }
 import ./roster { Roster }
 import ./rota { Rota }
+import ./shortage { Shortage }
 import ./standing
 import ./total
 import ./unkept

@@ -64,13 +64,13 @@ pub fn by_week(dated: Calendar, absences: [Absence]) -> List<Map<Arrangement, Re
 
 // `shift` is the one that the cycle gives the person who's away.
 fn why_not_kept(dated: Calendar, week: Size, pair: Arrangement, shift: Size) -> Reason? {
-  counted = dated.arranged[week].first_where(other => other.person == pair.person)
+  counted = dated.away[week].arranged.first_where(other => other.person == pair.person)
     else panic("a row with a name is arranged, unless an earlier one is")
   if counted.stand_in != pair.stand_in {
     return :earlier_row(counted.stand_in, dated.weeks[week].duties[pair.stand_in].is_on(shift))
   }
 
-  if dated.away[week][pair.stand_in] { return :away_too }
+  if dated.away[week].is_away[pair.stand_in] { return :away_too }
   if dated.planned.agreed.people[pair.stand_in].shares[shift].turns == 0 { return :no_share }
   if dated.planned.week(week).duties[pair.stand_in].is_on(shift) { return :already_on }
   replaced = replaced_by(dated, week, pair.stand_in) else return :needed_elsewhere
@@ -82,6 +82,6 @@ fn replaced_by(dated: Calendar, week: Size, stand_in: Size) -> Size? {
   usual = dated.planned.week(week)
   duty = dated.weeks[week].duties[stand_in]
   if duty == :off or duty == usual.duties[stand_in] { return none }
-  pairs = dated.arranged[week]
+  pairs = dated.away[week].arranged
   pairs.first_where(pair => pair.stand_in == stand_in and usual.duties[pair.person] == duty)?.person
 }

@@ -1,12 +1,6 @@
 // What a calendar's weeks owe to the cycle, and to the weeks before them. None of it is run.
 part of calendar
 
-spec fn can_all_be_filled(agreed: Agreement, away: [List<Bool>]) -> Bool {
-  every is_away in away {
-    is_away.size == agreed.people.size and roster.can_be_filled(agreed, is_away)
-  }
-}
-
 spec fn is_cycle(planned: Rota, weeks: [Roster]) -> Bool {
   every at, week in weeks { week == planned.weeks[at % planned.weeks.size] }
 }
@@ -139,7 +133,7 @@ spec fn has_swapped(week: Roster, usual: Roster, done: [Arrangement]) -> Bool {
 // in those weeks.
 pub proof fn later_time_away_changes_no_week(one: Calendar, other: Calendar, end: Int) {
   require one.planned == other.planned, 0 <= end <= min(one.weeks.size, other.weeks.size)
-  require one.away[..end] == other.away[..end], one.arranged[..end] == other.arranged[..end]
+  require one.away[..end] == other.away[..end]
   claim one.weeks[..end] == other.weeks[..end]
 
   if end > 0 { later_time_away_changes_no_week(one, other, end - 1) }
