@@ -2,11 +2,12 @@
 import ./agreement { Agreement }
 import ./away { Arrangement, TimeAway }
 import ./cover { Cost }
-import ./drift { Scope }
+import ./payback
 import ./period { Period }
 import ./roster { Duty, Roster }
 import ./rota { Rota }
 import ./shortage { can_all_be_filled }
+import ./situation { Situation }
 
 part proofs/calendar
 
@@ -31,7 +32,6 @@ pub fn of(planned: Rota, dates: Period, away: [TimeAway]) -> Calendar {
   Calendar { planned, dates, away, weeks }
 }
 
-// It isn't told of later time away, so that can't change this week.
 fn next_week(planned: Rota, earlier: [Roster], away: TimeAway) -> Roster {
   proved require away.is_away.size == planned.agreed.people.size
   proved require roster.can_be_filled(planned.agreed, away.is_away)
@@ -50,46 +50,37 @@ fn next_week(planned: Rota, earlier: [Roster], away: TimeAway) -> Roster {
     keeps_names(result, planned.week(earlier.size), away.arranged)
   }
 
-  spec unpaid = with_cover(planned, earlier, extras_after(planned, earlier), away)
-  claim keeps_named_on(unpaid, result, planned.week(earlier.size), away.arranged)
-  claim adds_no_third_hard_week(planned.agreed, earlier, unpaid, result)
+  spec unpaid = with_cover(Situation.after(planned, earlier, away))
+  claim payback.keeps_named_on(unpaid, result, planned.week(earlier.size), away.arranged)
+  claim payback.adds_no_third_hard_week(planned.agreed, earlier, unpaid, result)
 
-  extras = extras_after(planned, earlier)
-  week = with_cover(planned, earlier, extras, away)
-  paid_back(planned.agreed, earlier, week, planned.week(earlier.size), extras, away)
+  now = Situation.after(planned, earlier, away)
+  payback.paid_back(now, with_cover(now))
 }
 
-// The week after `earlier`, before any paying back.
-fn with_cover(planned: Rota, earlier: [Roster], extras: [List<Int>], away: TimeAway) -> Roster {
-  proved require away.is_away.size == planned.agreed.people.size
-  proved require roster.can_be_filled(planned.agreed, away.is_away)
-  claim result.suits(planned.agreed, away.is_away)
-  claim if not away.is_away.has(true) { result == planned.week(earlier.size) }
-  claim if is_all_arranged(
-    planned.agreed,
-    planned.week(earlier.size),
-    away.is_away,
-    away.arranged,
-  ) {
-    keeps_names(result, planned.week(earlier.size), away.arranged)
+// The week before any paying back.
+fn with_cover(now: Situation) -> Roster {
+  proved require now.away.is_away.size == now.agreed.people.size
+  proved require roster.can_be_filled(now.agreed, now.away.is_away)
+  proved require now.usual.is_complete(now.agreed) and now.usual.keeps_to_shares(now.agreed)
+  claim result.suits(now.agreed, now.away.is_away)
+  claim if not now.away.is_away.has(true) { result == now.usual }
+  claim if is_all_arranged(now.agreed, now.usual, now.away.is_away, now.away.arranged) {
+    keeps_names(result, now.usual, now.away.arranged)
   }
 
-  usual = planned.week(earlier.size)
-  usable = away.arranged.filter(pair => is_usable(pair, planned.agreed, usual, away.is_away))
-  prove if not away.is_away.has(true) { usable.is_empty() }
-  ranks = ranks_of(usable, usual)
+  usable =
+    now.away.arranged.filter(pair => is_usable(pair, now.agreed, now.usual, now.away.is_away))
+  prove if not now.away.is_away.has(true) { usable.is_empty() }
+  ranks = ranks_of(usable, now.usual)
 
   // A name only makes a duty cheaper, so it gives way if the week can't be filled with it.
-  attempt = cover.fill(
-    planned.agreed,
-    away.is_away,
-    with_stand_ins(usual, usable),
-    (person, duty) => {
-      cost = cost_of(planned, earlier, extras, person, duty)
-      rank = ranks.get((person, duty)) else return cost
-      Cost { ..cost, named: -1, named_ranks: rank }
-    },
-  )
+  start = with_stand_ins(now.usual, usable)
+  attempt = cover.fill(now.agreed, now.away.is_away, start, (person, duty) => {
+    cost = cost_of(now, person, duty)
+    rank = ranks.get((person, duty)) else return cost
+    Cost { ..cost, named: -1, named_ranks: rank }
+  })
 
   attempt.week
 }
@@ -134,119 +125,18 @@ fn with_stand_ins(usual: Roster, usable: [Arrangement]) -> Roster {
   week
 }
 
-// Returns, for each person and then each shift, their turns less those that the cycle gave them.
-fn extras_after(planned: Rota, weeks: [Roster]) -> List<List<Int>> {
-  proved require every week in weeks { week.duties.size == planned.agreed.people.size }
-  claim are_extras(result, planned, weeks)
-
-  var extras = List.filled(planned.agreed.people.size, List.filled(planned.agreed.shifts.size, 0))
-  for at, week in weeks {
-    invariant are_extras(extras, planned, weeks[..at])
-
-    usual = planned.week(at)
-    for person, duty in week.duties {
-      if duty == usual.duties[person] { continue }
-      if duty is :on(shift) { extras[person][shift] += 1 }
-      if usual.duties[person] is :on(shift) { extras[person][shift] -= 1 }
-    }
-  }
-
-  extras
-}
-
-// What counts against giving the person this duty in the week after `earlier`.
-fn cost_of(planned: Rota, earlier: [Roster], extras: [List<Int>], person: Int, duty: Duty) -> Cost {
+// What counts against giving the person this duty.
+fn cost_of(now: Situation, person: Int, duty: Duty) -> Cost {
   :on(shift) = duty else return Cost {}
-  if duty == planned.week(earlier.size).duties[person] { return Cost {} }
+  if duty == now.usual.duties[person] { return Cost {} }
 
-  shifts = planned.agreed.shifts
-  hard = Scope.hard_shifts
-  was_on_hard = earlier.last() is some(previous) and hard.covers(previous.duties[person], shifts)
-  is_due_on_hard = hard.covers(planned.week(earlier.size + 1).duties[person], shifts)
+  shifts = now.agreed.shifts
+  was_on_hard = now.earlier.last() is some(previous) and previous.duties[person].is_hard(shifts)
+  is_due_on_hard = now.next_usual.duties[person].is_hard(shifts)
   Cost {
     stand_ins: 1,
-    hard_running: Int(shifts[shift].is_hard and (was_on_hard or is_due_on_hard)),
-    extras: extras[person][shift],
+    hard_running: Int(duty.is_hard(shifts) and (was_on_hard or is_due_on_hard)),
+    extras: now.extras[person][shift],
     positions: person,
   }
-}
-
-// Has those who are ahead on their usual shift hand it to those who are owed it.
-fn paid_back(
-  agreed: Agreement,
-  earlier: [Roster],
-  take week: Roster,
-  usual: Roster,
-  extras: [List<Int>],
-  away: TimeAway,
-) -> Roster {
-  proved require week.suits(agreed, away.is_away) and extras.size == agreed.people.size
-  proved require owes_only_sharers(extras, agreed)
-  claim result.suits(agreed, away.is_away)
-  claim if are_all_level(extras) { result == old week }
-  claim keeps_named_on(old week, result, usual, away.arranged)
-  claim adds_no_third_hard_week(agreed, earlier, old week, result)
-
-  // A stand-in, named or not, never hands the shift on.
-  claim every person, duty in (old week).duties {
-    if duty != :off and usual.duties.get(person) != duty { result.duties[person] == duty }
-  }
-
-  is_spared_hard = List.filled_by(agreed.people.size, person => {
-    away.is_away[person] or had_two_hard_weeks(agreed, earlier, person)
-  })
-
-  for shift in 0..agreed.shifts.size {
-    invariant week.suits(agreed, away.is_away)
-
-    is_spared = if agreed.shifts[shift].is_hard { is_spared_hard[..] } else { away.is_away[..] }
-    for giver, duty in usual.duties {
-      invariant week.suits(agreed, away.is_away)
-      invariant keeps_named_on(old week, week, usual, away.arranged)
-
-      if not duty.is_on(shift) or week.duties[giver] != duty or extras[giver][shift] <= 0 {
-        continue
-      }
-
-      if is_named_for(giver, duty, usual, away.arranged) { continue }
-      taker = most_owed(week, shift, extras, is_spared) else break
-      week.duties.swap(giver, taker)
-    }
-  }
-
-  week
-}
-
-// Whether they've agreed to work this duty. That holds even if the name was passed over.
-fn is_named_for(person: Int, duty: Duty, usual: Roster, arranged: [Arrangement]) -> Bool {
-  arranged.any(pair => pair.stand_in == person and usual.duties[pair.person] == duty)
-}
-
-fn had_two_hard_weeks(agreed: Agreement, earlier: [Roster], person: Int) -> Bool {
-  earlier.size >= 2
-    and earlier.last_items(2)
-      .all(week => Scope.hard_shifts.covers(week.duties[person], agreed.shifts))
-}
-
-// Of those who are off, aren't spared the shift and are owed it, returns the first with the lowest
-// extra.
-fn most_owed(week: Roster, shift: Size, extras: [List<Int>], is_spared: [Bool]) -> Int? {
-  claim if result is some(person) {
-    0 <= person < week.duties.size
-      and week.duties[person] == :off
-      and is_spared.get(person) is some(false)
-      and extras.get(person) is some(row)
-      and row.get(shift) is some(turns)
-      and turns < 0
-  }
-
-  var found: Int? = none, lowest = 0
-  for person, duty in week.duties {
-    if duty == :off and not is_spared[person] and extras[person][shift] < lowest {
-      found = person
-      lowest = extras[person][shift]
-    }
-  }
-
-  found
 }

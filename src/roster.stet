@@ -1,5 +1,5 @@
 // Weekly rosters, and the rules that a cycle of them has to keep.
-import ./agreement { Agreement }
+import ./agreement { Agreement, Shift }
 
 pub type Duty = off | on(shift: u32)
 
@@ -7,6 +7,8 @@ pub type Duty = off | on(shift: u32)
 pub data Roster { duties: List<Duty> }
 
 pub fn Duty.is_on(self, shift: Int) -> Bool { self is :on(mine) and mine == shift }
+
+pub fn Duty.is_hard(self, shifts: [Shift]) -> Bool { self is :on(shift) and shifts[shift].is_hard }
 
 pub spec fn Roster.has_on(self, person: Int, shift: Int) -> Bool {
   @duties.get(person) is some(:on(given)) and given == shift
