@@ -4,31 +4,35 @@
 // so on, until the one who moves had the week off. If a roster is the cheapest way to staff its
 // places, then with the cheapest chain it's the cheapest way to staff one more.
 import ./agreement { Agreement }
+import ./cost { Cost }
+import ./named
 import ./roster { Duty, Roster }
+import ./situation { Situation }
 
 part proofs/cover
 
-// What counts against a roster. Each field only matters where those before it are tied.
-pub data Cost {
-  named: Int = 0,  // less 1 for each person on a shift that they were named for
-  named_ranks: Int = 0,
-  stand_ins: Int = 0,
-  hard_running: Int = 0,
-  extras: Int = 0,
-  positions: Int = 0,
-}
-
-pub Cost is Ordered
-
-fn Cost.plus(self, other: Cost, times: Int = 1) -> Cost {
-  Cost {
-    named: @named + times * other.named,
-    named_ranks: @named_ranks + times * other.named_ranks,
-    stand_ins: @stand_ins + times * other.stand_ins,
-    hard_running: @hard_running + times * other.hard_running,
-    extras: @extras + times * other.extras,
-    positions: @positions + times * other.positions,
+// Returns the cheapest roster for the week, before any paying back.
+pub fn choose(now: Situation) -> Roster {
+  proved require now.away.is_away.size == now.agreed.people.size
+  proved require roster.can_be_filled(now.agreed, now.away.is_away)
+  proved require now.usual.is_complete(now.agreed) and now.usual.keeps_to_shares(now.agreed)
+  claim result.suits(now.agreed, now.away.is_away)
+  claim if not now.away.is_away.has(true) { result == now.usual }
+  claim if named.is_all_arranged(now.agreed, now.usual, now.away) {
+    named.keeps_names(result, now.usual, now.away.arranged)
   }
+
+  usable = now.away.arranged.filter(pair => named.is_usable(now, pair))
+  prove if not now.away.is_away.has(true) { usable.is_empty() }
+  ranks = named.ranks(now.usual, usable)
+  start = named.with_stand_ins(now.usual, usable)
+
+  // Leaving a named stand-in out is only a cost, so a name gives way if the week needs it to.
+  attempt = fill(now.agreed, now.away.is_away, start, (person, duty) => {
+    Cost.of(now, person, duty, ranks[person])
+  })
+
+  attempt.week
 }
 
 // `week` fills as many places as possible. `short` has, in order, each shift that's short of people

@@ -4,6 +4,7 @@
 // given a hard shift straight after two hard weeks.
 import ./agreement { Agreement }
 import ./away { Arrangement }
+import ./named
 import ./roster { Roster }
 import ./situation { Situation }
 
@@ -45,14 +46,7 @@ pub fn paid_back(now: Situation, take week: Roster) -> Roster {
 fn may_give(now: Situation, week: Roster, person: Int, shift: Size) -> Bool {
   week.duties[person].is_on(shift)
     and now.extras[person][shift] > 0
-    and not is_named_for(now, person, shift)
-}
-
-// Whether they've agreed to work this shift. That holds even if the name was passed over.
-fn is_named_for(now: Situation, person: Int, shift: Size) -> Bool {
-  now.away.arranged.any(
-    pair => pair.stand_in == person and now.usual.duties[pair.person].is_on(shift)
-  )
+    and not named.is_named_for(now, person, shift)
 }
 
 fn may_take(now: Situation, week: Roster, person: Int, shift: Size) -> Bool {

@@ -179,9 +179,9 @@ pub fn of_unkept(dated: Calendar, week: Size, pair: Arrangement, reason: unkept.
     :earlier_row(named, false) => "an earlier row names {people[named].name}"
     :earlier_row(named, true) =>
       "an earlier row names {people[named].name}, though {stand_in} is on that shift anyway"
-    :away_too => "{stand_in} is away too"
-    :no_share => "{stand_in} has no share of that shift"
-    :already_on => "the cycle already has {stand_in} on that shift"
+    :ruled_out(:away_too) => "{stand_in} is away too"
+    :ruled_out(:no_share) => "{stand_in} has no share of that shift"
+    :ruled_out(:already_on) => "the cycle already has {stand_in} on that shift"
     :taking_other(other) => "{stand_in} is taking {people[other].name}'s place"
     :needed_elsewhere => "{stand_in} is needed on another shift"
   }

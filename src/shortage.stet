@@ -1,7 +1,8 @@
 // Finds the weeks of a calendar that can't be filled.
 import ./agreement { Agreement }
 import ./away { TimeAway }
-import ./cover { Cost }
+import ./cost { Cost }
+import ./cover
 import ./roster { Duty, Roster }
 
 // A week that can't be filled, counting from 0, and the shifts that have too few people.

@@ -3,16 +3,15 @@
 // This goes by the finished calendar, so it doesn't matter which step left a name out.
 import ./away { Absence, Arrangement }
 import ./calendar { Calendar }
+import ./named
 
 part proofs/unkept
 
 // A Size here is a position in the table.
 pub type Reason =
   | no_shift
-  | earlier_row(named: Size, is_on_anyway: Bool)
-  | away_too
-  | no_share
-  | already_on
+  | earlier_row(stand_in: Size, is_on_anyway: Bool)
+  | ruled_out(named.Obstacle)
   | taking_other(person: Size)
   | needed_elsewhere
 
@@ -70,9 +69,10 @@ fn why_not_kept(dated: Calendar, week: Size, pair: Arrangement, shift: Size) -> 
     return :earlier_row(counted.stand_in, dated.weeks[week].duties[pair.stand_in].is_on(shift))
   }
 
-  if dated.away[week].is_away[pair.stand_in] { return :away_too }
-  if dated.planned.agreed.people[pair.stand_in].shares[shift].turns == 0 { return :no_share }
-  if dated.planned.week(week).duties[pair.stand_in].is_on(shift) { return :already_on }
+  usual = dated.planned.week(week)
+  obstacle = named.obstacle(dated.planned.agreed, usual, dated.away[week], pair.stand_in, shift)
+  if obstacle is some(found) { return :ruled_out(found) }
+
   replaced = replaced_by(dated, week, pair.stand_in) else return :needed_elsewhere
   if replaced == pair.person { none } else { :taking_other(replaced) }
 }
