@@ -2,16 +2,11 @@
 import cli
 import io
 import time { Date }
-import ./away { Absence }
-import ./away_file
-import ./calendar { Calendar }
-import ./cycle
-import ./limits { CalendarWeeks, CycleWeeks, max_unnoted_cycle_weeks }
+import ./calendar
+import ./job { AwayFile, Request }
+import ./limits { CalendarWeeks, max_unnoted_cycle_weeks }
 import ./period { Period }
 import ./report
-import ./rota
-import ./sheet { Sheet }
-import ./shortage
 import ./unkept
 
 // Turns agreed shares of shifts into the shortest cycle of weekly rosters.
@@ -60,73 +55,6 @@ fn Options.dates(self) -> Period? {
   }
 }
 
-// The calendar that's wanted. With no --away, `away_file` and `away_text` are empty.
-data Request { dates: Period, away_file: Text, away_text: Text }
-
-// The input can't be made into a rota. There's a line for each reason.
-data Refused { reasons: List<Text> }
-
-// A few awkward fractions can need thousands of weeks, so this is said before the work starts.
-fn warn_if_long(length: CycleWeeks) {
-  if length > max_unnoted_cycle_weeks {
-    advice = "simpler fractions would give a shorter one"
-    io.print_error("rota: note: these shares need a cycle of {length.with_noun("week")}; {advice}")
-  }
-}
-
-// These come before the printout, so that they aren't lost if its reader goes away.
-fn note_unkept_names(dated: Calendar, absences: [Absence]) {
-  for week, notes in unkept.by_week(dated, absences) {
-    for pair, reason in notes {
-      io.print_error("rota: note: {report.of_unkept(dated, week, pair, reason)}")
-    }
-  }
-}
-
-fn rota_for(text: Str, request: Request?) -> Text {
-  table = sheet.parse(text) catch e { fail Refused { reasons: [e.message] } }
-  agreed = table.agreed
-  printout_for(table, request) catch e {
-    reasons: List<Text> = match e {
-      cycle.TooLong(refusal) => [report.of_too_long(agreed, refusal)]
-      rota.Unbalanced(refusal) => report.of_faults(agreed, refusal.faults)
-      Refused(refusal) => refusal.reasons
-    }
-
-    fail Refused { reasons }
-  }
-}
-
-// Every refusal comes before the notes and the work.
-fn printout_for(table: Sheet, request: Request?) -> Text {
-  agreed = table.agreed
-  length = rota.cycle_length(agreed)
-  some(wanted) = request else {
-    warn_if_long(length)
-    return report.of_rota(rota.plan(agreed))
-  }
-
-  absences = away_file.parse(wanted.away_text, table) catch e {
-    fail Refused { reasons: ["{wanted.away_file}: {e.message}"] }
-  }
-
-  weeks_away = away.by_week(absences, agreed.people.size, wanted.dates)
-  shortages = shortage.all(agreed, weeks_away)
-  if not shortages.is_empty() {
-    fail Refused { reasons: shortages.map(week => report.of_shortage(agreed, wanted.dates, week)) }
-  }
-
-  warn_if_long(length)
-  dated = calendar.of(rota.plan(agreed), wanted.dates, weeks_away)
-  note_unkept_names(dated, absences)
-  report.of_calendar(dated)
-}
-
-fn read_request(dates: Period, named: cli.File?) -> Request {
-  file = named else return Request { dates, away_file: "", away_text: "" }
-  Request { dates, away_file: "{file}", away_text: io.read_text(file.path()) }
-}
-
 fn main() -> u8 {
   options = cli.read<Options>("rota", reject_repeats: true) catch e { return cli.report(e) }
   dates = options.dates() catch e { return cli.report(e) }
@@ -135,17 +63,41 @@ fn main() -> u8 {
   }
 
   table = input.utf8() else return io.report(2, "rota: the table has to be saved as CSV in UTF-8")
-  var request: Request? = none
-  if dates is some(span) {
-    request = read_request(span, options.away) catch e { return io.report(2, "rota: {e}") }
-  }
-
-  output = rota_for(table, request) catch refused {
+  request = read_request(dates, options.away) catch e { return io.report(2, "rota: {e}") }
+  checked = job.check(table, request) catch refused {
     for reason in refused.reasons { io.print_error("rota: {reason}") }
     return 1
   }
 
-  io.with_stdout(add => add(output)) catch e {
+  // A few awkward fractions can need thousands of weeks, so this is said before the work starts.
+  if checked.cycle_weeks > max_unnoted_cycle_weeks {
+    print_note(report.of_long_cycle(checked.cycle_weeks))
+  }
+
+  planned = checked.plan()
+  schedule = checked.schedule else return print_rota(report.of_rota(planned))
+  dated = calendar.of(planned, schedule.dates, schedule.away)
+
+  // These come before the printout, so that they aren't lost if its reader goes away.
+  for week, notes in unkept.by_week(dated, schedule.absences) {
+    for pair, reason in notes { print_note(report.of_unkept(dated, week, pair, reason)) }
+  }
+
+  print_rota(report.of_calendar(dated))
+}
+
+// Returns none if just the cycle is wanted.
+fn read_request(wanted: Period?, away_file: cli.File?) -> Request? {
+  dates = try wanted
+  file = away_file else return Request { dates, away: none }
+  Request { dates, away: AwayFile { name: "{file}", text: io.read_text(file.path()) } }
+}
+
+fn print_note(note: Str) { io.print_error("rota: note: {note}") }
+
+// Returns the exit code.
+fn print_rota(printout: Str) -> u8 {
+  io.with_stdout(add => add(printout)) catch e {
     return io.report(3, "rota: the output is incomplete: {e}")
   }
 

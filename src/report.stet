@@ -6,7 +6,7 @@ import ./calendar { Calendar }
 import ./cycle
 import ./drift { Scope }
 import ./layout
-import ./limits { Weeks, max_cycle_weeks }
+import ./limits { CycleWeeks, Weeks, max_cycle_weeks }
 import ./period { Period }
 import ./roster { Roster }
 import ./rota { Rota }
@@ -163,6 +163,11 @@ pub fn of_faults(agreed: Agreement, faults: balance.Faults) -> List<Text> {
 pub fn of_too_long(agreed: Agreement, refusal: cycle.TooLong) -> Text {
   whose = "{agreed.people[refusal.person].name}'s share of {agreed.shifts[refusal.shift].name}"
   "{whose} takes the cycle past {max_cycle_weeks.with_commas()} weeks: use simpler fractions"
+}
+
+pub fn of_long_cycle(weeks: CycleWeeks) -> Text {
+  advice = "simpler fractions would give a shorter one"
+  "these shares need a cycle of {weeks.with_noun("week")}; {advice}"
 }
 
 pub fn of_shortage(agreed: Agreement, dates: Period, shortage: Shortage) -> Text {

@@ -36,6 +36,9 @@ pub fn plan(agreed: Agreement) -> Rota {
     succeeds
   }
 
+  // Whatever `cycle_length` accepts gets a rota.
+  claim if cycle_length(agreed) returns _ { succeeds }
+
   // No work is even started on a cycle that's too long.
   claim before decompose.into_rosters(_, weeks) { weeks <= 100_000 }
 
