@@ -43,14 +43,14 @@ pub fn by_week(absences: [Absence], people: Size, dates: Period) -> List<TimeAwa
 
   nobody = List.filled(people, false)
   var weeks = List.filled(dates.weeks, TimeAway { is_away: nobody, arranged: [] })
-  var has_named = List.filled(dates.weeks, nobody)
+  var has_named = List.filled(people, List.filled(dates.weeks, false))  // by person, then by week
   for row, absence in absences {
-    invariant are_marked(weeks, has_named, people)
+    invariant are_marked(weeks, has_named)
     invariant every week, away in weeks { away.follows(absences[..row], people, dates, week) }
 
     (first, end) = absence.weeks_in(dates)
     for week in first..end {
-      invariant are_marked(weeks, has_named, people)
+      invariant are_marked(weeks, has_named)
       invariant every at, away in weeks {
         if first <= at < week {
           away.follows(absences[..row + 1], people, dates, at)
@@ -60,8 +60,8 @@ pub fn by_week(absences: [Absence], people: Size, dates: Period) -> List<TimeAwa
       }
 
       weeks[week].is_away[absence.person] = true
-      if absence.stand_in is some(stand_in) and not has_named[week][absence.person] {
-        has_named[week][absence.person] = true
+      if absence.stand_in is some(stand_in) and not has_named[absence.person][week] {
+        has_named[absence.person][week] = true
         weeks[week].arranged.push(Arrangement { person: absence.person, stand_in })
       }
     }

@@ -22,9 +22,9 @@ spec fn TimeAway.follows(self, absences: [Absence], people: Int, dates: Period, 
     }
 }
 
-spec fn are_marked(weeks: [TimeAway], has_named: [List<Bool>], people: Int) -> Bool {
-  has_named.size == weeks.size and every week, marks in has_named {
-    marks.size == people and every person, is_marked in marks {
+spec fn are_marked(weeks: [TimeAway], has_named: [List<Bool>]) -> Bool {
+  every person, marks in has_named {
+    marks.size == weeks.size and every week, is_marked in marks {
       is_marked == weeks[week].arranged.any(pair => pair.person == person)
     }
   }
