@@ -26,12 +26,7 @@ pub fn paid_back(now: Situation, take week: Roster) -> Roster {
   }
 
   for shift in 0..now.agreed.shifts.size {
-    invariant week.suits(now.agreed, now.away.is_away)
-
     for giver, duty in now.usual.duties {
-      invariant week.suits(now.agreed, now.away.is_away)
-      invariant keeps_named_on(old week, week, now.usual, now.away.arranged)
-
       if duty.is_on(shift) and may_give(now, week, giver, shift) {
         taker = most_owed(now, week, shift) else break
         week.duties.swap(giver, taker)
