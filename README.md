@@ -202,7 +202,7 @@ A stand-in who isn't in the table, someone named as their own stand-in, or a fif
 row, even outside the calendar.
 
 A name is passed over, and cover is chosen as usual, in a week when:
-- the stand-in is away too, has no share of the shift, or is already on that shift
+- the stand-in is away too, has no share of the shift, or is already on that shift in the cycle
 - the week couldn't be filled with them there
 - it clashes with other names, as when two people name one stand-in. As many names as possible are
   kept, and earlier rows win a tie.
