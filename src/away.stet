@@ -59,11 +59,12 @@ pub fn by_week(absences: [Absence], people: Size, dates: Period) -> List<TimeAwa
         }
       }
 
+      // After their first named row, a person's others add nothing to the week.
+      if has_named[absence.person][week] { continue }
       weeks[week].is_away[absence.person] = true
-      if absence.stand_in is some(stand_in) and not has_named[absence.person][week] {
-        has_named[absence.person][week] = true
-        weeks[week].arranged.push(Arrangement { person: absence.person, stand_in })
-      }
+      stand_in = absence.stand_in else continue
+      has_named[absence.person][week] = true
+      weeks[week].arranged.push(Arrangement { person: absence.person, stand_in })
     }
   }
 

@@ -26,6 +26,7 @@ spec fn are_marked(weeks: [TimeAway], has_named: [List<Bool>]) -> Bool {
   every person, marks in has_named {
     marks.size == weeks.size and every week, is_marked in marks {
       is_marked == weeks[week].arranged.any(pair => pair.person == person)
+        and (not is_marked or weeks[week].is_away.get(person) == true)
     }
   }
 }
